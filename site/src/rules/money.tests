@@ -1,0 +1,9 @@
+expect split(1000, [3, 1]) == [750, 250]
+expect split(100, [1, 1, 1]) == [33, 34, 33]
+expect split(1, [0, 5, 0]) == [0, 1, 0]
+expect split(0, [2, 7]) == [0, 0]
+
+test "an odd cent goes to the nearer part, wherever it is in the list" {
+  expect split(1, [9, 1]) == [1, 0]
+  expect split(1, [1, 9]) == [0, 1]
+}
