@@ -1,0 +1,54 @@
+// The bill as the cloud provider sends it, and the usage that the platforms measured.
+import ./calendar { Day, Period }
+import ./company { Owner, Platform, Service }
+import ./money { Cents, split }
+
+pub const days_in_term = 365
+
+pub data Reading { user: Owner, units: Size }
+
+// One day's readings. A platform that recorded nothing may be missing, or have only zeros.
+pub type Meters = Map<Platform, List<Reading>>
+
+// What a prepaid plan offered on one day, and who drew on it.
+pub data Coverage { yearly_price: Cents, capacity: Size, draws: List<Reading> } where capacity > 0
+
+// Identifies a line of the bill, so that any share of it can be traced back.
+pub data Origin { day: Day, item: Text, service: Service }
+
+// The owner of a prepaid charge is whoever bought the plan.
+pub data Charge { origin: Origin, cents: Cents, owner: Owner?, coverage: Coverage? = none }
+
+pub data Bill { charges: List<Charge>, meters: Map<Day, Meters> }
+
+// The part of a charge that falls to one owner, before any platform passes its costs along.
+pub data Portion { owner: Owner?, cents: Cents, is_unused: Bool = false }
+
+pub fn Bill.total(self, period: Period) -> Int {
+  @charges.sum(charge => if period.has(charge.origin.day) { charge.cents } else { 0 })
+}
+
+// Spreads a plan's price over its year, so that the month it was bought in doesn't bear it all.
+pub fn daily_installments(yearly_price: Cents) -> List<Cents> {
+  claim result.size == 365 and result.sum() == yearly_price
+
+  split(yearly_price, List.filled(days_in_term, Size(1)))
+}
+
+pub fn Coverage.idle(self) -> Size { max(0, @capacity - @draws.sum(draw => draw.units)) }
+
+// A prepaid charge falls to those who drew on the plan, and what nobody drew falls to its buyer.
+pub fn Charge.portions(self) -> List<Portion> {
+  claim result.sum(portion => portion.cents) == @cents
+  claim every portion in result { not portion.is_unused or portion.owner == @owner }
+
+  coverage = @coverage else return [Portion { owner: @owner, cents: @cents }]
+  parts = split(@cents, coverage.draws.map(draw => draw.units) + [coverage.idle()])
+  var portions = List<Portion>()
+  for at, draw in coverage.draws {
+    portions.push(Portion { owner: draw.user, cents: parts[at] })
+  }
+
+  portions.push(Portion { owner: @owner, cents: parts[coverage.draws.size], is_unused: true })
+  portions
+}

@@ -1,0 +1,42 @@
+// Who spends the money, and what on.
+
+pub table Team | label: Str {
+  checkout     | "Checkout"
+  search       | "Search"
+  discovery    | "Discovery"
+  mobile       | "Mobile"
+  media        | "Media"
+  analytics    | "Analytics"
+}
+
+// A shared service, which teams and other platforms use. Its meter counts in `unit`.
+pub table Platform | label: Str   | unit: Str {
+  kubernetes       | "Kubernetes" | "core-hours"
+  data_lake        | "Data lake"  | "GB scanned"
+  monitoring       | "Monitoring" | "GB ingested"
+  build_farm       | "Build farm" | "build minutes"
+  legacy_vpn       | "Legacy VPN" | "sessions"
+}
+
+// What the cloud provider bills for. A prepaid service is a commitment that's bought for a year.
+pub table Service | label: Str      | is_prepaid: Bool {
+  compute         | "Compute"       | false
+  gpus            | "GPUs"          | false
+  databases       | "Databases"     | false
+  network         | "Network"       | false
+  storage         | "Storage"       | false
+  software        | "Software"      | false
+  gpu_plan        | "GPU plan"      | true
+  database_plan   | "Database plan" | true
+  compute_plan    | "Compute plan"  | true
+}
+
+// Anyone that a charge can be tagged to, or that a meter can name.
+pub type Owner = team(Team) | platform(Platform)
+
+pub fn Owner.label(self) -> Str {
+  match self {
+    :team(team) => team.label
+    :platform(platform) => platform.label
+  }
+}
