@@ -1,0 +1,75 @@
+// Platforms serve each other, so a cost can go round in circles before it reaches a team. This
+// works out where it finally comes out, which accountants call the reciprocal method.
+//
+// The answer is only a set of weights for `money.split`, so floating point can't lose any money.
+import ./bill { Meters, Reading }
+import ./company { Platform }
+
+const parts_in_whole = 1_000_000_000
+
+// Where one platform's costs go. Both lists have a place for each platform: `onward` is what goes
+// to it to be passed along again, and `leaving` is what leaves the platforms there.
+data Outflow { onward: List<F64>, leaving: List<F64> }
+
+// One day's meters, and what follows from them.
+pub type Exchange { meters: Meters, exits: List<List<Size>> }
+
+pub fn Exchange.new(take meters: Meters) -> Exchange {
+  Exchange { exits: solve_exits(meters), meters }
+}
+
+pub fn Exchange.readings(self, platform: Platform) -> List<Reading> {
+  @meters.get(platform) else []
+}
+
+// Returns how much of a cost that was billed to `first` leaves by each platform.
+pub fn Exchange.exit_weights(self, first: Platform) -> [Size] { @exits[Int(first)] }
+
+// Takes the platforms out of the circle one at a time. Whatever was sent to one is sent straight on
+// to where it would have gone next, so in the end nothing goes onward.
+fn solve_exits(meters: Meters) -> List<List<Size>> {
+  var outflows = Platform.all.map(it => Outflow.measured(it, meters.get(it) else []))
+  for at in 0..outflows.size {
+    bypass = outflows[at].without_return_to(at)
+    outflows[at] = bypass
+    for edit outflow in outflows { outflow.redirect(at, bypass) }
+  }
+
+  outflows.map(outflow => outflow.leaving.map(as_weight))
+}
+
+fn as_weight(fraction: F64) -> Size {
+  (fraction * F64(parts_in_whole)).round().to_int_clamped(0, parts_in_whole)
+}
+
+fn Outflow.measured(platform: Platform, readings: [Reading]) -> Outflow {
+  nothing = List.filled(Platform.all.size, 0.0)
+  var outflow = Outflow { onward: nothing, leaving: nothing }
+  for reading in readings {
+    match reading.user {
+      :team(_) => outflow.leaving[Int(platform)] += F64(reading.units)
+      :platform(user) => outflow.onward[Int(user)] += F64(reading.units)
+    }
+  }
+
+  outflow
+}
+
+// What returns to a platform is shared out again in the same proportions, so it can be left out if
+// the rest is scaled up to a whole. If there's no rest, the cost has nowhere to go and ends here.
+fn Outflow.without_return_to(take self, at: Int) -> Outflow {
+  @onward[at] = 0.0
+  if @total() == 0.0 { @leaving[at] = 1.0 }
+  total = @total()
+  Outflow { onward: @onward.map(it => it / total), leaving: @leaving.map(it => it / total) }
+}
+
+fn Outflow.total(self) -> F64 { @onward.sum() + @leaving.sum() }
+
+fn Outflow.redirect(edit self, at: Int, bypass: Outflow) {
+  sent = replace(edit @onward[at], 0.0)
+  for next in 0..@onward.size {
+    @onward[next] += sent * bypass.onward[next]
+    @leaving[next] += sent * bypass.leaving[next]
+  }
+}
