@@ -28,6 +28,18 @@ pub fn Bill.total(self, period: Period) -> Int {
   @charges.sum(charge => if period.has(charge.origin.day) { charge.cents } else { 0 })
 }
 
+pub fn Bill.meters_on(self, day: Day) -> Meters { @meters.get(day) else Map() }
+
+pub fn usage(meters: Meters, platform: Platform, user: Owner) -> Size {
+  readings = meters.get(platform) else return 0
+  readings.sum(reading => if reading.user == user { reading.units } else { 0 })
+}
+
+pub fn total_usage(meters: Meters, platform: Platform) -> Size {
+  readings = meters.get(platform) else return 0
+  readings.sum(reading => reading.units)
+}
+
 // Spreads a plan's price over its year, so that the month it was bought in doesn't bear it all.
 pub fn daily_installments(yearly_price: Cents) -> List<Cents> {
   claim result.size == 365 and result.sum() == yearly_price

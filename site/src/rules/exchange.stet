@@ -12,14 +12,12 @@ const parts_in_whole = 1_000_000_000
 data Outflow { onward: List<F64>, leaving: List<F64> }
 
 // One day's meters, and what follows from them.
-pub type Exchange { meters: Meters, exits: List<List<Size>> }
+pub type Exchange { pub readonly meters: Meters, exits: List<List<Size>> }
 
 pub fn Exchange.new(take meters: Meters) -> Exchange {
-  Exchange { exits: solve_exits(meters), meters }
-}
+  claim identical(result.meters, meters)
 
-pub fn Exchange.readings(self, platform: Platform) -> List<Reading> {
-  @meters.get(platform) else []
+  Exchange { exits: solve_exits(meters), meters }
 }
 
 // Returns how much of a cost that was billed to `first` leaves by each platform.
@@ -30,7 +28,7 @@ pub fn Exchange.exit_weights(self, first: Platform) -> [Size] { @exits[Int(first
 fn solve_exits(meters: Meters) -> List<List<Size>> {
   var outflows = Platform.all.map(it => Outflow.measured(it, meters.get(it) else []))
   for at in 0..outflows.size {
-    bypass = outflows[at].without_return_to(at)
+    bypass = (copy outflows[at]).without_return_to(at)
     outflows[at] = bypass
     for edit outflow in outflows { outflow.redirect(at, bypass) }
   }
