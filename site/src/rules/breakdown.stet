@@ -1,0 +1,24 @@
+import ./share { Kind, Share }
+
+// An amount in cents, separated by kind.
+pub data Breakdown { direct: Int = 0, inherited: Int = 0, unused: Int = 0, unassigned: Int = 0 }
+
+pub fn Breakdown.total(self) -> Int { @direct + @inherited + @unused + @unassigned }
+
+pub fn Breakdown.part(self, kind: Kind) -> Int {
+  match kind {
+    :direct => @direct
+    :inherited => @inherited
+    :unused => @unused
+    :unassigned => @unassigned
+  }
+}
+
+pub fn Breakdown.add(edit self, share: Share) {
+  match share.kind() {
+    :direct => @direct += share.cents
+    :inherited => @inherited += share.cents
+    :unused => @unused += share.cents
+    :unassigned => @unassigned += share.cents
+  }
+}
