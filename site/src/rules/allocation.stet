@@ -9,7 +9,9 @@ import ./share { Route, Share }
 // billed to a platform with no recorded usage.
 pub spec fn is_measured(route: Route, meters: Meters) -> Bool {
   :shared(first, last, some(team)) = route else return true
-  total_usage(meters, first) > 0 and usage(meters, last, :team(team)) > 0
+  at_first = meters.get(first) else return false
+  at_last = meters.get(last) else return false
+  at_first.any(it => it.units > 0) and at_last.any(it => it.user == :team(team) and it.units > 0)
 }
 
 pub fn allocate(charge: Charge, exchange: Exchange) -> List<Share> {

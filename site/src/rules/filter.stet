@@ -72,6 +72,8 @@ pub fn Facet.matches(self, share: Share) -> Bool { @dimension().facet_of(share) 
 
 pub data Filter { facets: List<Facet> = [] }
 
+pub fn Filter.only(facet: Facet) -> Filter { Filter { facets: [facet] } }
+
 pub fn Filter.matches(self, share: Share) -> Bool { @facets.all(facet => facet.matches(share)) }
 
 pub fn Filter.choice(self, dimension: Dimension) -> Facet? {

@@ -3,8 +3,9 @@ import ./allocation { allocate, is_measured }
 import ./bill { Bill, Charge }
 import ./breakdown { Breakdown }
 import ./calendar { Period, day_count }
+import ./company { Team }
 import ./exchange { Exchange }
-import ./filter { Filter }
+import ./filter { Dimension, Facet, Filter, Payer }
 import ./share { Share }
 
 pub type Entry { pub readonly charge: Charge, pub readonly shares: List<Share> }
@@ -81,4 +82,33 @@ pub fn Ledger.totals_by<K: Key + Owned + Copy>(
   }
 
   totals
+}
+
+pub data Subtotal { key facet: Facet, amount: Breakdown }
+
+// Returns a row for each facet of a dimension. The filter's own choice in that dimension is set
+// aside, so the list of teams still shows the others while one of them is chosen.
+pub fn Ledger.subtotals(
+  self,
+  period: Period,
+  filter: Filter,
+  dimension: Dimension,
+) -> List<Subtotal> {
+  dimension.facets()
+    .map(facet => Subtotal { facet, amount: @breakdown(period, filter.choosing(facet)) })
+}
+
+pub data Reconciliation { teams: Int, unassigned: Int, billed: Int }
+
+// Adds up the teams' shares, the unassigned shares and the original charges, each separately.
+pub fn Ledger.reconcile(self, period: Period) -> Reconciliation {
+  Reconciliation {
+    teams: Team.all.sum(team => @charged_to(:team(team), period)),
+    unassigned: @charged_to(:nobody, period),
+    billed: @bill.total(period),
+  }
+}
+
+pub fn Ledger.charged_to(self, payer: Payer, period: Period) -> Int {
+  @breakdown(period, Filter.only(:payer(payer))).total()
 }

@@ -4,11 +4,10 @@
 //
 // While Monitoring's meter is out, Kubernetes hands out only $150, and $210 is stuck at Monitoring.
 import ../samples/round_numbers { round_numbers_bill }
-import ./filter { Payer }
 
 const may = Period.month(5)
 
-fn only(payer: Payer) -> Filter { Filter { facets: [:payer(payer)] } }
+fn only(payer: Payer) -> Filter { Filter.only(:payer(payer)) }
 
 test "May's shares are as worked out by hand" {
   books = Ledger(round_numbers_bill())
