@@ -1,0 +1,41 @@
+import router
+import ./rules/calendar { Period }
+import ./rules/filter { Facet, Filter }
+import ./rules/ledger { Ledger }
+import ./samples/invented { invent_bill }
+import ./samples/round_numbers { round_numbers_bill }
+import ./selection { Sample, Seed, Selection }
+
+live chosen = Selection.read(name => router.query(name))
+
+pub live sample = @chosen.sample
+pub live period = @chosen.period
+pub live filters = @chosen.filter
+
+// The ledger depends on the sample alone, so no filter can change what anyone is charged.
+pub live books = Ledger(match @sample {
+  :invented(seed) => invent_bill(seed)
+  :round_numbers => round_numbers_bill()
+})
+
+pub fn show_period(next: Period) { go_to(Selection { ..@chosen, period: next }) }
+
+pub fn toggle(facet: Facet) {
+  go_to(Selection { ..@chosen, filter: @filters.toggling(facet) })
+}
+
+pub fn clear_filters() {
+  go_to(Selection { ..@chosen, period: @period.main_month(), filter: Filter {} })
+}
+
+pub fn show_sample(next: Sample) { go_to(Selection { sample: next }) }
+
+pub fn invent_another() {
+  seed = if @sample is :invented(current) { Seed.of(current + 1) else 1 } else { 1 }
+  show_sample(:invented(seed))
+}
+
+fn go_to(next: Selection) {
+  if next == @chosen { return }
+  router.step(Href.on_this_site("/?{next.query()}") else panic("that path is on this site"))
+}

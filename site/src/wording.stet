@@ -1,0 +1,55 @@
+// How amounts and selections are put into words.
+import ./rules/filter { Facet, Filter }
+
+pub fn dollars(cents: Int) -> Text {
+  "{if cents < 0 { "−" } else { "" }}${(cents.abs() / 100).with_commas()}.{(cents.abs() % 100).zero_pad(2)}"
+}
+
+pub fn signed_dollars(cents: Int) -> Text {
+  if cents > 0 { "+{dollars(cents)}" } else { dollars(cents) }
+}
+
+// A part that isn't nothing, or isn't everything, is never rounded to look as if it were.
+pub fn percent(part: Int, whole: Int) -> Text {
+  if part == 0 or whole == 0 { return "0%" }
+  rounded = (part * 200 + whole) / (whole * 2)
+  if rounded == 0 {
+    "<1%"
+  } else if rounded == 100 and part < whole {
+    ">99%"
+  } else {
+    "{rounded.with_commas()}%"
+  }
+}
+
+pub fn growth(before: Int, now: Int) -> Text {
+  if now == before { return "same" }
+  if before == 0 { return "new" }
+  "{if now > before { "▲" } else { "▼" }} {percent((now - before).abs(), before)}"
+}
+
+// A platform is both an intake and an outlet, so away from the flow chart its name isn't enough.
+pub fn full_label(facet: Facet) -> Text {
+  match facet {
+    :intake(:direct) => "Billed to a team"
+    :intake(:untagged) => "Billed to no owner"
+    :intake(:platform(platform)) => "Billed to {platform.label}"
+    :outlet(:direct) => "Straight to a team"
+    :outlet(:untagged) => "Left with no owner"
+    :outlet(:platform(platform)) => "Via {platform.label}"
+    :kind(kind) => "{kind.label} spending"
+    :service(_) | :payer(_) => facet.label()
+  }
+}
+
+// Whose costs are showing.
+pub fn subject(filters: Filter) -> Text {
+  payer = filters.choice(:payer)
+    else return if filters.facets.is_empty() { "The whole bill" } else { "Part of the bill" }
+  match (payer, filters.facets.size == 1) {
+    (:payer(:nobody), true) => "Unassigned costs"
+    (:payer(:nobody), false) => "Part of the unassigned costs"
+    (_, true) => "{payer.label()}’s bill"
+    (_, false) => "Part of {payer.label()}’s bill"
+  }
+}
