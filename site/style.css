@@ -8,6 +8,11 @@
   --unused: light-dark(#eda012, #f2b441);
   --unassigned: light-dark(#d63d62, #f2708f);
   --page-margin: max(0.75rem, 2vw, 50vw - 46rem);
+  --glide: 350ms ease;
+}
+
+@media (prefers-reduced-motion: reduce) {
+  :root { --glide: 0s; }
 }
 
 html { scroll-padding-top: 5rem; }
@@ -53,6 +58,11 @@ body { background: light-dark(#f3f4f8, #0e1015); font-variant-numeric: tabular-n
 .panel h2 { margin: 0; font-size: 1rem; }
 .panel hgroup p, .note { margin: 0; color: var(--muted-foreground); font-size: 0.8125rem; }
 
-@media (min-width: 64rem) {
+.floating-panel { white-space: pre-line; }
+
+.lists { grid-template-columns: repeat(auto-fit, minmax(17rem, 1fr)); }
+
+@media (min-width: 72rem) {
+  .spread { grid-template-columns: 19rem minmax(0, 1fr); }
   .overview { grid-template-columns: minmax(0, 3fr) minmax(0, 4fr); }
 }

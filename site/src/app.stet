@@ -1,8 +1,10 @@
 import icons { Icon }
 import widgets/tooltips
 import ./state
+import ./views/subtotals { Subtotals }
 import ./views/summary { Balance, Summary }
 import ./views/top_bar { TopBar }
+import ./views/week_chart { WeekChart }
 
 view Page() {
   <TopBar/>
@@ -13,6 +15,13 @@ view Page() {
     </div>
     <div class="band overview">
       <Summary/>
+      <WeekChart/>
+    </div>
+    <div class="band spread">
+      <div class="band lists">
+        <Subtotals title="Teams" dimension={:payer}/>
+        <Subtotals title="Services" dimension={:service}/>
+      </div>
     </div>
   </main>
   <tooltips.Tooltips delay={120ms}/>

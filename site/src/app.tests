@@ -36,3 +36,57 @@ test "another bill can be invented, or swapped for round numbers" {
   tab.click("Try round numbers")
   expect tab.texts(css(".grand-total")) == ["$25,575.00"]
 }
+
+test "choosing a team filters the other charts, and changes no team's charge" {
+  tab = open_tab("/?bill=round")
+  charges: List<Text> = ["$11,738.00", "$12,952.00", "$0.00", "$0.00", "$0.00", "$0.00", "$885.00"]
+  expect tab.texts(css(".by-payer b")) == charges
+  expect tab.texts(css(".by-payer small"))
+    == ["▲ 1%", "▲ 16%", "same", "same", "same", "same", "▲ 97%"]
+
+  tab.click("Search")
+  expect tab.texts(css(".by-payer b")) == charges
+  expect tab.texts(css(".summary h2")) == ["Search’s bill for May"]
+  expect tab.texts(css(".grand-total")) == ["$12,952.00"]
+  expect tab.texts(css(".tile b")) == ["$5,580.00", "$5,822.00", "$1,550.00", "$0.00"]
+  expect tab.texts(css(".by-service b"))
+    == ["$9,805.00", "$0.00", "$0.00", "$0.00", "$667.00", "$0.00", "$2,480.00", "$0.00", "$0.00"]
+  expect tab.texts(css(".balance b")) == ["$24,690.00", "$885.00", "$25,575.00"]
+
+  tab.click("Search")
+  expect tab.texts(css(".grand-total")) == ["$25,575.00"]
+}
+
+test "on an invented bill too, each team is charged what its row said" {
+  tab = open_tab("/")
+  charges = tab.texts(css(".by-payer b"))
+  expect charges.size == 7
+  for at, name in tab.texts(css(".by-payer .name")) {
+    tab.click(name)
+    expect tab.texts(css(".grand-total")) == [charges[at]]
+    expect tab.texts(css(".by-payer b")) == charges
+  }
+}
+
+test "a service and a week narrow the teams' rows, until they're cleared" {
+  tab = open_tab("/?bill=round")
+  tab.click("Storage")
+  tab.click("Week of May 11")
+  expect tab.texts(css(".summary h2")) == ["Part of the bill for the week of May 11"]
+  expect tab.texts(css(".by-payer b"))
+    == ["$185.00", "$115.00", "$0.00", "$0.00", "$0.00", "$0.00", "$155.00"]
+  tab.click("Week of May 11")
+  expect tab.texts(css(".grand-total")) == ["$2,015.00"]
+  tab.click("Week of Apr 6")
+  tab.click("Clear all")
+  expect tab.texts(css(".grand-total")) == ["$23,250.00"]
+}
+
+test "a week's bar is drawn to the axis's scale" {
+  tab = open_tab("/?bill=round&payer=search")
+  expect tab.texts(css(".tick")) == ["$0", "$1k", "$2k", "$3k"]
+  expect tab.attribute("Week of May 25", "data-tip")
+    == "Week of May 25: $2,961.00\nDirect $1,260.00\nInherited $1,351.00\nUnused prepaid $350.00"
+  expect tab.attribute(css(".week:last-child .kind-direct"), "style") == "flex-basis: 42%;"
+  expect tab.attribute(css(".week:last-child .kind-unused"), "style") == "flex-basis: 11.67%;"
+}

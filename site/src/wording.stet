@@ -9,6 +9,14 @@ pub fn signed_dollars(cents: Int) -> Text {
   if cents > 0 { "+{dollars(cents)}" } else { dollars(cents) }
 }
 
+// For a chart's labels, where there's no room for cents.
+pub fn rough_dollars(cents: Int) -> Text {
+  if cents < 10_00 and cents % 100 != 0 { return dollars(cents) }
+  if cents < 999_50 { return "${(cents + 50) / 100}" }
+  hundreds = (cents + 50_00) / 100_00
+  if hundreds % 10 == 0 { "${hundreds / 10}k" } else { "${hundreds / 10}.{hundreds % 10}k" }
+}
+
 // A part that isn't nothing, or isn't everything, is never rounded to look as if it were.
 pub fn percent(part: Int, whole: Int) -> Text {
   if part == 0 or whole == 0 { return "0%" }
