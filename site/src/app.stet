@@ -1,6 +1,7 @@
 import icons { Icon }
 import widgets/tooltips
 import ./state
+import ./views/flow_chart { FlowChart }
 import ./views/subtotals { Subtotals }
 import ./views/summary { Balance, Summary }
 import ./views/top_bar { TopBar }
@@ -22,6 +23,7 @@ view Page() {
         <Subtotals title="Teams" dimension={:payer}/>
         <Subtotals title="Services" dimension={:service}/>
       </div>
+      <FlowChart/>
     </div>
   </main>
   <tooltips.Tooltips delay={120ms}/>

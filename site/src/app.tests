@@ -90,3 +90,29 @@ test "a week's bar is drawn to the axis's scale" {
   expect tab.attribute(css(".week:last-child .kind-direct"), "style") == "flex-basis: 42%;"
   expect tab.attribute(css(".week:last-child .kind-unused"), "style") == "flex-basis: 11.67%;"
 }
+
+test "the flow chart follows a team's money through the platforms" {
+  tab = open_tab("/?bill=round&period=month-4")
+  tab.click("Checkout: $11,610.00")
+  expect tab.texts(css(".stop")) == [
+    "Compute $3.9k", "Databases $6k", "Storage $1.1k", "GPU plan $600",
+    "A team $6.6k", "Kubernetes $3.9k", "Monitoring $1.1k",
+    "No platform $6.6k", "Kubernetes $1.7k", "Monitoring $3.4k",
+    "Checkout $11.6k",
+  ]
+  tab.click("Via Monitoring: $3,360.00")
+  tab.click("Billed to Kubernetes: $2,400.00")
+  expect tab.texts(css(".grand-total")) == ["$2,400.00"]
+  expect tab.attribute(css("g:nth-of-type(2) .ribbon"), "data-tip")
+    == "Billed to Kubernetes → Via Monitoring\nInherited $2,400.00"
+}
+
+// The $450 takes up 70% of 660 pixels, so the VPN's $300 is 308 thick, and the disks' $150 is 154.
+test "a ribbon is as thick as its amount, and pointing at a stop lights only its own" {
+  tab = open_tab("/?bill=round&period=month-4&payer=unassigned")
+  expect tab.attribute(css("g:last-of-type .ribbon"), "d")
+    == "M63 456.5 C76.25 456.5 76.25 407.0 89.5 407.0 V561.0 C76.25 561.0 76.25 610.5 63 610.5 Z"
+  expect tab.count(css(".kind-unassigned .lit")) == 6
+  tab.hover("Storage: $150.00")
+  expect tab.count(css(".lit")) == 3 and tab.count(css("g:last-of-type .lit")) == 1
+}
