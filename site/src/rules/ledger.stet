@@ -74,9 +74,14 @@ pub fn Ledger.totals_by<K: Key + Owned + Copy>(
   claim result.values().sum() == cents_where(@entries, period, filter)
 
   var totals = Map<K, Int>()
-  for entry in @entries {
+  for done, entry in @entries {
+    invariant totals.values().sum() == cents_where(@entries[..done], period, filter)
+
     if not period.has(entry.charge.origin.day) { continue }
-    for share in entry.shares {
+    spec so_far = totals.values().sum()
+    for at, share in entry.shares {
+      invariant totals.values().sum() == so_far + matching_cents(entry.shares[..at], filter)
+
       if filter.matches(share) { totals.get_or_insert(group_of(share), 0) += share.cents }
     }
   }

@@ -1,0 +1,69 @@
+// Explains the difference between two periods, as reasons that add up to it exactly.
+import ./calendar { Period }
+import ./company { Platform }
+import ./filter { Filter }
+import ./ledger { Ledger, cents_where }
+import ./share { Kind, Share }
+
+// A team knows an inherited cost by the platform that it came from, and any other by its own name.
+pub type Source = item(Text) | platform(Platform)
+pub data Cause { kind: Kind, source: Source }
+
+// `change` leaves out what's due only to the periods' lengths.
+pub data Driver { key cause: Cause, before: Int = 0, now: Int = 0, change: Int = 0 }
+
+// `extra_days_cost` is what the extra or missing days cost, at the earlier period's daily rates.
+pub data Explanation { extra_days_cost: Int = 0, drivers: List<Driver> = [] }
+
+pub fn cause_of(part: Share) -> Cause {
+  kind = part.kind()
+  match part.route {
+    :shared(_, last, _) if kind != :unused => Cause { kind, source: :platform(last) }
+    else => Cause { kind, source: :item(part.origin.item) }
+  }
+}
+
+pub fn Explanation.total(self) -> Int { @extra_days_cost + @drivers.sum(driver => driver.change) }
+
+// The drivers come largest first, whether they rose or fell.
+pub fn explain(books: Ledger, earlier: Period, later: Period, filters: Filter) -> Explanation {
+  claim result.total()
+    == cents_where(books.entries, later, filters) - cents_where(books.entries, earlier, filters)
+
+  pairs =
+    pair_up(books.totals_by(earlier, filters, cause_of), books.totals_by(later, filters, cause_of))
+  var extra_days_cost = 0, drivers = List<Driver>()
+  for at, pair in pairs {
+    invariant extra_days_cost + drivers.sum(it => it.change) == pairs[..at].sum(difference)
+
+    expected = pair.before * later.length() / earlier.length()
+    extra_days_cost += expected - pair.before
+    if pair.now != expected { drivers.push(Driver { ..pair, change: pair.now - expected }) }
+  }
+
+  drivers.sort_by(driver => -driver.change.abs())
+  Explanation { extra_days_cost, drivers }
+}
+
+spec fn difference(pair: Driver) -> Int { pair.now - pair.before }
+
+fn pair_up(before: Map<Cause, Int>, now: Map<Cause, Int>) -> List<Driver> {
+  claim result.sum(difference) == now.values().sum() - before.values().sum()
+
+  var pairs = Map<Cause, Driver>()
+  for cause, cents in before {
+    invariant pairs.values().sum(difference)
+      == _rest.entry_list().sum(it => it.value) - before.values().sum()
+
+    pairs.get_or_insert(cause, Driver { cause }).before += cents
+  }
+
+  for cause, cents in now {
+    invariant pairs.values().sum(difference) + _rest.entry_list().sum(it => it.value)
+      == now.values().sum() - before.values().sum()
+
+    pairs.get_or_insert(cause, Driver { cause }).now += cents
+  }
+
+  pairs.values()
+}

@@ -1,0 +1,27 @@
+import ../samples/round_numbers { round_numbers_bill }
+
+const search = Filter.only(:payer(:team(:search)))
+
+test "Search's May is explained by a day, its servers, its idle GPUs and the outage" {
+  found = explain(Ledger(round_numbers_bill()), :month(4), :month(5), search)
+  expect found.extra_days_cost == 373_00
+  expect found.drivers.map(it => (it.cause.kind, it.cause.source, it.change)) == [
+    (:direct, :item("Search servers"), 31 * 50_00),
+    (:direct, :item("Reserved GPUs"), -31 * 30_00),
+    (:unused, :item("Reserved GPUs"), 31 * 30_00),
+    (:inherited, :platform(:kubernetes), -2 * 52_50),
+    (:inherited, :platform(:monitoring), -2 * 28_00),
+  ]
+}
+
+test "a short month is put down to the calendar alone" {
+  expect explain(Ledger(round_numbers_bill()), :month(1), :month(2), search)
+    == Explanation { extra_days_cost: -3 * 373_00 }
+}
+
+test "a cause that comes or goes is counted" {
+  books = Ledger(round_numbers_bill())
+  unassigned = Filter.only(:payer(:nobody))
+  expect explain(books, :week(22), :week(23), unassigned).drivers.map(it => it.change) == [420_00]
+  expect explain(books, :week(23), :week(24), unassigned).drivers.map(it => it.change) == [-420_00]
+}
