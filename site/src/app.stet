@@ -2,6 +2,7 @@ import icons { Icon }
 import widgets/tooltips
 import ./state
 import ./views/flow_chart { FlowChart }
+import ./views/reasons { Reasons }
 import ./views/subtotals { Subtotals }
 import ./views/summary { Balance, Summary }
 import ./views/top_bar { TopBar }
@@ -24,6 +25,9 @@ view Page() {
         <Subtotals title="Services" dimension={:service}/>
       </div>
       <FlowChart/>
+    </div>
+    <div class="band findings">
+      <Reasons/>
     </div>
   </main>
   <tooltips.Tooltips delay={120ms}/>

@@ -116,3 +116,42 @@ test "a ribbon is as thick as its amount, and pointing at a stop lights only its
   tab.hover("Storage: $150.00")
   expect tab.count(css(".lit")) == 3 and tab.count(css("g:last-of-type .lit")) == 1
 }
+
+test "a team's lead is told why her bill grew" {
+  tab = open_tab("/?bill=round&payer=search")
+  expect tab.texts(css(".main-reason span")) == ["Biggest reason: Search servers, +$1,550.00."]
+  expect tab.texts(css(".reasons h2")) == ["Why it grew by $1,762.00"]
+  expect tab.texts(css(".reasons b")) == [
+    "Search servers", "Reserved GPUs, left idle", "A longer month", "Inherited from Monitoring",
+    "Inherited from Kubernetes", "Reserved GPUs",
+  ]
+  expect tab.texts(css(".reasons strong"))
+    == ["+$1,550.00", "+$930.00", "+$373.00", "−$56.00", "−$105.00", "−$930.00"]
+  expect tab.texts(css(".reasons small"))[4]
+    == "$165.00 → $161.61 a day · 38% → 38% of its core-hours"
+  expect tab.texts(css(".reasons small"))[3].ends_with("unmetered for 2 days in May")
+}
+
+test "a bill that fell, stood still or has no past says so" {
+  tab = open_tab("/?bill=round&payer=search&period=month-2")
+  expect tab.texts(css(".reasons h2")) == ["Why it fell by $1,119.00"]
+  expect tab.texts(css(".main-reason span")) == ["Biggest reason: A shorter month, −$1,119.00."]
+  tab.click("Week of Dec 8")
+  expect tab.is_visible("Nothing rose or fell.") and tab.count(css(".main-reason")) == 0
+  tab.click("Week of Dec 1")
+  expect tab.is_visible("The bill begins here, so there’s nothing earlier to compare with.")
+}
+
+fn cents_in(text: Str) -> Int {
+  digits = text.bytes.filter(it => it.is_digit()).utf8_lossy().to_int() else panic("no amount")
+  if text.starts_with("−") { -digits } else { digits }
+}
+
+test "a list of reasons that's cut short still adds up" {
+  tab = open_tab("/")
+  expect tab.texts(css(".reasons b")).last() == "Everything else"
+  explained = tab.texts(css(".reasons strong")).sum(it => cents_in(it))
+  may = cents_in(tab.texts(css(".grand-total"))[0])
+  tab.click("April")
+  expect explained == may - cents_in(tab.texts(css(".grand-total"))[0])
+}

@@ -1,5 +1,6 @@
 import router
 import ./rules/calendar { Period }
+import ./rules/change { explain }
 import ./rules/filter { Facet, Filter }
 import ./rules/ledger { Ledger }
 import ./samples/invented { invent_bill }
@@ -17,6 +18,9 @@ pub live books = Ledger(match @sample {
   :invented(seed) => invent_bill(seed)
   :round_numbers => round_numbers_bill()
 })
+
+pub live explanation =
+  @period.previous().map(earlier => explain(@books, earlier, @period, @filters))
 
 pub fn show_period(next: Period) { go_to(Selection { ..@chosen, period: next }) }
 

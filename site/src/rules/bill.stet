@@ -30,6 +30,16 @@ pub fn Bill.total(self, period: Period) -> Int {
 
 pub fn Bill.meters_on(self, day: Day) -> Meters { @meters.get(day) else Map() }
 
+// Returns what one user took from a platform in a period, and what all of its users did.
+pub fn Bill.part_of_usage(self, platform: Platform, user: Owner, period: Period) -> (Int, Int) {
+  days = period.days().map(day => @meters_on(day))
+  (days.sum(it => usage(it, platform, user)), days.sum(it => total_usage(it, platform)))
+}
+
+pub fn Bill.unmetered_days(self, platform: Platform, period: Period) -> List<Day> {
+  period.days().filter(day => total_usage(@meters_on(day), platform) == 0)
+}
+
 pub fn usage(meters: Meters, platform: Platform, user: Owner) -> Size {
   readings = meters.get(platform) else return 0
   readings.sum(reading => if reading.user == user { reading.units } else { 0 })

@@ -46,6 +46,10 @@ pub fn Period.last(self) -> Day {
 
 pub fn Period.length(self) -> Int { @last() - @first() + 1 }
 
+pub fn Period.days(self) -> List<Day> {
+  List.filled_by(@length(), offset => Day(@first() + offset))
+}
+
 pub fn Period.has(self, day: Day) -> Bool { @first() <= day <= @last() }
 
 pub fn Period.previous(self) -> Period? {

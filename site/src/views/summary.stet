@@ -1,6 +1,7 @@
 import ../rules/share { Kind }
 import ../state
 import ../wording { dollars, full_label, growth, percent, subject }
+import ./reasons { MainReason }
 
 table meaning(kind: Kind) -> Str {
   :direct     => "Tagged to the team, or prepaid hours it used"
@@ -24,6 +25,7 @@ pub view Summary() {
           </span>
         }
       </p>
+      <MainReason/>
     </div>
     <div class="kinds">
       for kind in Kind.all {
