@@ -2,10 +2,12 @@ import icons { Icon }
 import widgets/tooltips
 import ./state
 import ./views/flow_chart { FlowChart }
+import ./views/plans { Plans }
 import ./views/reasons { Reasons }
 import ./views/subtotals { Subtotals }
 import ./views/summary { Balance, Summary }
 import ./views/top_bar { TopBar }
+import ./views/unassigned { Unassigned }
 import ./views/week_chart { WeekChart }
 
 view Page() {
@@ -28,6 +30,10 @@ view Page() {
     </div>
     <div class="band findings">
       <Reasons/>
+      <div class="band lists">
+        <Plans/>
+        <Unassigned/>
+      </div>
     </div>
   </main>
   <tooltips.Tooltips delay={120ms}/>

@@ -155,3 +155,25 @@ test "a list of reasons that's cut short still adds up" {
   tab.click("April")
   expect explained == may - cents_in(tab.texts(css(".grand-total"))[0])
 }
+
+test "unassigned costs stay in view, with their reasons, while a team is chosen" {
+  tab = open_tab("/?bill=round&payer=search&kind=direct")
+  expect tab.texts(css(".unassigned span")) == ["Monitoring", "Legacy VPN", "No owner"]
+  expect tab.texts(css(".unassigned b")) == ["$420.00", "$310.00", "$155.00"]
+  expect tab.texts(css(".unassigned small"))[..2]
+    == ["No usage recorded on May 11, May 12", "No usage recorded on any day"]
+  tab.click("Unassigned at Monitoring: $420.00")
+  expect tab.texts(css(".grand-total")) == ["$420.00"]
+}
+
+test "a plan shows its used and idle cost, and a team's part of each" {
+  tab = open_tab("/?bill=round")
+  expect tab.texts(css(".plan > span")) == ["$1,550.00 used · $1,550.00 idle"]
+  tab.click("April")
+  expect tab.texts(css(".plan small")) == ["20% of the plan was idle in April"]
+  tab.click("Search")
+  expect tab.texts(css(".plan > span")) == ["$1,800.00 used · $600.00 idle"]
+  expect tab.texts(css(".plan small")) == ["That’s 80% of the plan’s $3,000.00"]
+  expect tab.attribute(css(".strip > :last-child"), "data-tip")
+    == "Week of May 25: $560.00\nDirect $210.00\nUnused prepaid $350.00"
+}

@@ -24,9 +24,9 @@ pub live explanation =
 
 pub fn show_period(next: Period) { go_to(Selection { ..@chosen, period: next }) }
 
-pub fn toggle(facet: Facet) {
-  go_to(Selection { ..@chosen, filter: @filters.toggling(facet) })
-}
+pub fn show_filter(next: Filter) { go_to(Selection { ..@chosen, filter: next }) }
+
+pub fn toggle(facet: Facet) { show_filter(@filters.toggling(facet)) }
 
 pub fn clear_filters() {
   go_to(Selection { ..@chosen, period: @period.main_month(), filter: Filter {} })
