@@ -1,6 +1,7 @@
 import icons { Icon }
 import widgets/tooltips
 import ./state
+import ./views/charges { Charges }
 import ./views/flow_chart { FlowChart }
 import ./views/plans { Plans }
 import ./views/reasons { Reasons }
@@ -35,6 +36,7 @@ view Page() {
         <Unassigned/>
       </div>
     </div>
+    <Charges/>
   </main>
   <tooltips.Tooltips delay={120ms}/>
 }

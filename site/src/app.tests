@@ -1,5 +1,5 @@
 // The page tests use the round-numbers bill, which is worked out by hand in rules/ledger.tests.
-import test_tabs { css, open_tab }
+import test_tabs { css, open_tab, wait }
 
 with test_tabs
 
@@ -44,7 +44,7 @@ test "choosing a team filters the other charts, and changes no team's charge" {
   expect tab.texts(css(".by-payer small"))
     == ["▲ 1%", "▲ 16%", "same", "same", "same", "same", "▲ 97%"]
 
-  tab.click("Search")
+  tab.click("Filter to Search")
   expect tab.texts(css(".by-payer b")) == charges
   expect tab.texts(css(".summary h2")) == ["Search’s bill for May"]
   expect tab.texts(css(".grand-total")) == ["$12,952.00"]
@@ -53,7 +53,7 @@ test "choosing a team filters the other charts, and changes no team's charge" {
     == ["$9,805.00", "$0.00", "$0.00", "$0.00", "$667.00", "$0.00", "$2,480.00", "$0.00", "$0.00"]
   expect tab.texts(css(".balance b")) == ["$24,690.00", "$885.00", "$25,575.00"]
 
-  tab.click("Search")
+  tab.click("Filter to Search")
   expect tab.texts(css(".grand-total")) == ["$25,575.00"]
 }
 
@@ -62,7 +62,7 @@ test "on an invented bill too, each team is charged what its row said" {
   charges = tab.texts(css(".by-payer b"))
   expect charges.size == 7
   for at, name in tab.texts(css(".by-payer .name")) {
-    tab.click(name)
+    tab.click("Filter to {name}")
     expect tab.texts(css(".grand-total")) == [charges[at]]
     expect tab.texts(css(".by-payer b")) == charges
   }
@@ -70,7 +70,7 @@ test "on an invented bill too, each team is charged what its row said" {
 
 test "a service and a week narrow the teams' rows, until they're cleared" {
   tab = open_tab("/?bill=round")
-  tab.click("Storage")
+  tab.click("Filter to Storage")
   tab.click("Week of May 11")
   expect tab.texts(css(".summary h2")) == ["Part of the bill for the week of May 11"]
   expect tab.texts(css(".by-payer b"))
@@ -171,9 +171,44 @@ test "a plan shows its used and idle cost, and a team's part of each" {
   expect tab.texts(css(".plan > span")) == ["$1,550.00 used · $1,550.00 idle"]
   tab.click("April")
   expect tab.texts(css(".plan small")) == ["20% of the plan was idle in April"]
-  tab.click("Search")
+  tab.click("Filter to Search")
   expect tab.texts(css(".plan > span")) == ["$1,800.00 used · $600.00 idle"]
   expect tab.texts(css(".plan small")) == ["That’s 80% of the plan’s $3,000.00"]
   expect tab.attribute(css(".strip > :last-child"), "data-tip")
     == "Week of May 25: $560.00\nDirect $210.00\nUnused prepaid $350.00"
+}
+
+test "a team's bill is traced to the original charges" {
+  tab = open_tab("/?bill=round&payer=checkout")
+  expect tab.texts(css(".charges td"))
+      .filter(it => not it.is_empty())
+      .chunks(6)
+      .map(row => row.join(" | "))
+    == [
+      "Orders database | Databases | Checkout | $6,200.00 | 100% | $6,200.00",
+      "Cluster nodes | Compute | Kubernetes | $9,300.00 | 41% | $3,845.00",
+      "Log storage | Storage | Monitoring | $1,860.00 | 58% | $1,073.00",
+      "Reserved GPUs | GPU plan | Search | $3,100.00 | 20% | $620.00",
+    ]
+  expect tab.texts(css(".listed")) == ["4 lines, with shares of $11,738.00"]
+  tab.type(css(".charges input"), "kube")
+  wait(1s)
+  expect tab.texts(css(".listed")) == ["1 line, with shares of $3,845.00"]
+}
+
+test "the download has each share that's in the total" {
+  tab = open_tab("/?bill=round&payer=checkout")
+  tab.click("Download all as CSV")
+  lines = tab.downloads()[0].text().lines()
+  expect lines[3]
+    == "2026-05-01,Cluster nodes,Compute,Kubernetes,Monitoring,Checkout,Inherited,300.00,80.00"
+  expect lines[1..].sum(line => cents_in(line.cut_last(',').1 else "")) == 11_738_00
+}
+
+test "filters that match nothing leave a sentence in place of each chart" {
+  tab = open_tab("/?bill=round&payer=search&service=databases")
+  expect tab.texts(css(".grand-total")) == ["$0.00"]
+  expect tab.is_visible("Nothing was spent that matches all of these filters.")
+  expect tab.is_visible("No charge matches all of these filters.")
+  expect tab.is_disabled("Download all as CSV")
 }

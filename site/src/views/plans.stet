@@ -28,7 +28,6 @@ view PlanRow(plan: Service) {
   <div class="plan">
     <button
       class="link"
-      aria-label="Filter to {plan.label}"
       aria-pressed={state.filters.facets.has(:service(plan))}
       on.click={state.toggle(:service(plan))}
     >

@@ -29,7 +29,7 @@ pub view Subtotals(title: Str, dimension: Dimension) {
 view Row(row: Subtotal, before: Int?, scale: Int) {
   <button
     class="plain"
-    aria-label={row.facet.label()}
+    aria-label="Filter to {row.facet.label()}"
     aria-description={dollars(row.amount.total())}
     aria-pressed={state.filters.facets.has(row.facet)}
     data-tip={bar_tip(row.facet.label(), row.amount)}

@@ -1,0 +1,81 @@
+import browser
+import fields
+import icons { Icon }
+import extra/data_table
+import ../rules/breakdown { Breakdown }
+import ../rules/tracing { LineItem, line_items, shares_as_csv }
+import ../state
+import ../wording { dollars, percent, subject }
+import ./bars { StackedBar }
+
+data ChargeRow { item: Text, service: Text, owner: Text, billed: Int, share: Int, parts: Breakdown }
+pub ChargeRow is fields.Fields
+
+pub view Charges() {
+  live rows = line_items(state.books, state.period, state.filters).map(as_row)
+  live scale = @rows.map(row => row.share).max() else 0
+  live columns = [
+    data_table.column("item", "Charge"),
+    data_table.column("service", "Service"),
+    data_table.column("owner", "Owner"),
+    data_table.column("billed", "Whole charge"),
+    data_table.column("fraction", "Part", numeric: true, has_data: false),
+    data_table.column("share", "Share"),
+    data_table.column("bar", "By kind", width: 220, cell_class: "wide-only", has_data: false),
+  ]
+  live table =
+    data_table.table(@rows, row => row.item, @columns, default_sort: "-share", is_paged: false)
+  live listed = @table.rows_at(@table.positions)
+
+  <section class="panel charges" id="charges">
+    <header>
+      <hgroup>
+        <h2>"Back to the original charges"</h2>
+        <p>"{subject(state.filters)} for {state.period.label()}, line by line."</p>
+      </hgroup>
+      <div class="row">
+        <data_table.Search table={@table}/>
+        <button disabled={@rows.is_empty()} on.click={download()}>
+          <Icon name={icons.download}/>"Download all as CSV"
+        </button>
+      </div>
+    </header>
+    <data_table.Table
+      table={@table}
+      label="Original charges"
+      empty="No charge matches all of these filters."
+      style.max-height="32rem"
+    >
+      view cell(row, field) {
+        match field {
+          "billed" => "{dollars(row.billed)}"
+          "fraction" => "{percent(row.share, row.billed)}"
+          "share" => <b>{dollars(row.share)}</b>
+          "bar" => <StackedBar amount={row.parts} scale={@scale}/>
+          else => "{@table.cell_text(row, field)}"
+        }
+      }
+    </data_table.Table>
+    <p class="listed">
+      "{@listed.size.with_noun("line", "lines")}, with shares of "
+      <b>{dollars(@listed.sum(row => row.share))}</b>
+    </p>
+  </section>
+}
+
+fn as_row(line: LineItem) -> ChargeRow {
+  ChargeRow {
+    item: line.first.origin.item,
+    service: line.first.origin.service.label,
+    owner: line.first.owner?.label() else "No owner",
+    billed: line.billed,
+    share: line.part.total(),
+    parts: line.part,
+  }
+}
+
+fn download() {
+  Files.download(
+    File([shares_as_csv(state.books, state.period, state.filters)], "cloud-bill-shares.csv")
+  )
+}
