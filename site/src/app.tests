@@ -212,3 +212,41 @@ test "filters that match nothing leave a sentence in place of each chart" {
   expect tab.is_visible("No charge matches all of these filters.")
   expect tab.is_disabled("Download all as CSV")
 }
+
+test "a shared charge is traced by route, and then to one day's readings" {
+  tab = open_tab("/?bill=round&payer=checkout")
+  tab.click("Trace Cluster nodes")
+  expect tab.texts(css(".route span")) == ["Kubernetes → Monitoring", "Kubernetes"]
+  expect tab.texts(css(".trace td b")) == ["$2,320.00", "$1,525.00"]
+  expect tab.texts(css(".route small"))[0]
+    == "80% of the $2,900.00 that reached teams this way, by GB ingested"
+  expect tab.texts(css(".trace-sums b")) == ["$3,845.00", "$5,455.00", "$9,300.00"]
+
+  tab.click("May 4: $300.00")
+  expect tab.texts(css(".route small"))
+    == ["$100.00 × 40 of the teams’ 50 GB ingested", "$200.00 × 10 of the teams’ 40 core-hours"]
+  tab.click("May 11: $300.00")
+  expect tab.texts(css(".trace-sums b")) == ["$37.50", "$262.50", "$300.00"]
+  tab.click("Show every day")
+  expect tab.texts(css(".trace-sums b"))[2] == "$9,300.00"
+}
+
+test "a prepaid charge is traced to its hours, and starts afresh when it's reopened" {
+  tab = open_tab("/?bill=round&payer=search")
+  tab.click("Trace Reserved GPUs")
+  expect tab.is_visible("$36,500.00 prepaid and spread over 365 days. It belongs to Search.")
+  tab.click("May 2: $100.00")
+  expect tab.texts(css(".route small")) == ["5 of 10 hours went unused", "Drew 3 of 10 hours"]
+  tab.click("Close")
+  tab.click("Trace Reserved GPUs")
+  expect tab.texts(css(".route small")) == ["155 of 310 hours went unused", "Drew 93 of 310 hours"]
+}
+
+test "going back closes an open trace" {
+  tab = open_tab("/?bill=round")
+  tab.click("April")
+  tab.click("Trace VPN gateways")
+  expect tab.texts(css(".route small")) == ["Legacy VPN recorded no usage by any team"]
+  tab.back()
+  expect tab.count(css("dialog")) == 0
+}

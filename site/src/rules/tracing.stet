@@ -4,7 +4,8 @@ import ./bill { Charge }
 import ./breakdown { Breakdown }
 import ./calendar { Period, date_of }
 import ./filter { Dimension, Filter }
-import ./ledger { Ledger }
+import ./ledger { Entry, Ledger }
+import ./share { Route, Share }
 
 type Usd = Decimal(2)
 
@@ -22,6 +23,32 @@ pub fn line_items(books: Ledger, period: Period, filters: Filter) -> List<LineIt
   }
 
   items.values().filter(item => item.part.total() > 0)
+}
+
+pub fn entries_for(books: Ledger, item: Str, period: Period) -> List<Entry> {
+  books.entries.filter(it => period.has(it.charge.origin.day) and it.charge.origin.item == item)
+}
+
+// How some of an item's charges were divided. There's one share for each route that matches the
+// filter, with all of its days added together.
+pub data Trace { billed: Int, shares: List<Share>, elsewhere: Int }
+
+pub fn trace_entries(entries: [Entry], filters: Filter) -> Trace {
+  var by_route = Map<(Route, Bool), Share>(), elsewhere = 0
+  for entry in entries {
+    for part in entry.shares {
+      if filters.matches(part) {
+        by_route.get_or_insert((part.route, part.is_unused), Share {
+          ..part,
+          cents: 0,
+        }).cents += part.cents
+      } else {
+        elsewhere += part.cents
+      }
+    }
+  }
+
+  Trace { billed: entries.sum(entry => entry.charge.cents), shares: by_route.values(), elsewhere }
 }
 
 // Writes a row for each share, so that the last column adds up to the total on the page.

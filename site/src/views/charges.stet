@@ -7,11 +7,13 @@ import ../rules/tracing { LineItem, line_items, shares_as_csv }
 import ../state
 import ../wording { dollars, percent, subject }
 import ./bars { StackedBar }
+import ./trace_sheet { TraceSheet }
 
 data ChargeRow { item: Text, service: Text, owner: Text, billed: Int, share: Int, parts: Breakdown }
 pub ChargeRow is fields.Fields
 
 pub view Charges() {
+  var opened: Text? = none
   live rows = line_items(state.books, state.period, state.filters).map(as_row)
   live scale = @rows.map(row => row.share).max() else 0
   live columns = [
@@ -27,11 +29,20 @@ pub view Charges() {
     data_table.table(@rows, row => row.item, @columns, default_sort: "-share", is_paged: false)
   live listed = @table.rows_at(@table.positions)
 
+  // Back can change the page under the sheet, to one that doesn't have its charge or its day.
+  task close_when_page_changes {
+    restart on state.sample, state.period, state.filters
+
+    @opened = none
+  }
+
   <section class="panel charges" id="charges">
     <header>
       <hgroup>
         <h2>"Back to the original charges"</h2>
-        <p>"{subject(state.filters)} for {state.period.label()}, line by line."</p>
+        <p>
+          "{subject(state.filters)} for {state.period.label()}, line by line. Open one to see how it was divided."
+        </p>
       </hgroup>
       <div class="row">
         <data_table.Search table={@table}/>
@@ -48,6 +59,13 @@ pub view Charges() {
     >
       view cell(row, field) {
         match field {
+          "item" => <button
+            class="link row-link"
+            aria-label="Trace {row.item}"
+            on.click={@opened = row.item}
+          >
+            {row.item}
+          </button>
           "billed" => "{dollars(row.billed)}"
           "fraction" => "{percent(row.share, row.billed)}"
           "share" => <b>{dollars(row.share)}</b>
@@ -61,6 +79,9 @@ pub view Charges() {
       <b>{dollars(@listed.sum(row => row.share))}</b>
     </p>
   </section>
+  if @opened is some(item) {
+    <TraceSheet key={item} item={item} on.close={@opened = none}/>
+  }
 }
 
 fn as_row(line: LineItem) -> ChargeRow {
