@@ -3,6 +3,7 @@ import widgets/tooltips
 import ./state
 import ./views/charges { Charges }
 import ./views/flow_chart { FlowChart }
+import ./views/method { Method }
 import ./views/plans { Plans }
 import ./views/reasons { Reasons }
 import ./views/subtotals { Subtotals }
@@ -18,6 +19,12 @@ view Page() {
       <Balance/>
       <SampleButtons/>
     </div>
+    if state.sample is :round_numbers {
+      <p class="note">
+        "This bill is small enough to check by hand. Every day is the same, except that Search moves work "
+        "off its GPU plan on May 1, and Monitoring records no usage on May 11 and 12."
+      </p>
+    }
     <div class="band overview">
       <Summary/>
       <WeekChart/>
@@ -37,6 +44,7 @@ view Page() {
       </div>
     </div>
     <Charges/>
+    <Method/>
   </main>
   <tooltips.Tooltips delay={120ms}/>
 }

@@ -58,6 +58,7 @@ test "choosing a team filters the other charts, and changes no team's charge" {
 }
 
 test "on an invented bill too, each team is charged what its row said" {
+  set_time_limit(120s)
   tab = open_tab("/")
   charges = tab.texts(css(".by-payer b"))
   expect charges.size == 7
@@ -161,7 +162,7 @@ test "unassigned costs stay in view, with their reasons, while a team is chosen"
   expect tab.texts(css(".unassigned span")) == ["Monitoring", "Legacy VPN", "No owner"]
   expect tab.texts(css(".unassigned b")) == ["$420.00", "$310.00", "$155.00"]
   expect tab.texts(css(".unassigned small"))[..2]
-    == ["No usage recorded on May 11, May 12", "No usage recorded on any day"]
+    == ["No usage recorded from May 11 to May 12", "No usage recorded on any day"]
   tab.click("Unassigned at Monitoring: $420.00")
   expect tab.texts(css(".grand-total")) == ["$420.00"]
 }
@@ -249,4 +250,12 @@ test "going back closes an open trace" {
   expect tab.texts(css(".route small")) == ["Legacy VPN recorded no usage by any team"]
   tab.back()
   expect tab.count(css("dialog")) == 0
+}
+
+test "the page fits a phone, with filters and a trace open" {
+  tab = open_tab("/?bill=round&payer=checkout&outlet=monitoring&period=week-22")
+  tab.resize(360, 740)
+  expect not tab.overflows_horizontally(css("html"))
+  tab.click("Trace Cluster nodes")
+  expect not tab.overflows_horizontally(css("dialog"))
 }

@@ -55,7 +55,7 @@ pub view Charges() {
       table={@table}
       label="Original charges"
       empty="No charge matches all of these filters."
-      style.max-height="32rem"
+      style.max-height="42rem"
     >
       view cell(row, field) {
         match field {

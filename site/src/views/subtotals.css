@@ -1,9 +1,11 @@
 .subtotals { gap: 0.3rem; }
+.subtotals > div { display: grid; flex: 1; }
 header { display: flex; align-items: baseline; justify-content: space-between; }
 
 button {
   display: grid;
   grid-template-columns: 1fr auto minmax(4.9rem, auto);
+  align-content: center;
   align-items: baseline;
   gap: 0.1rem 0.3rem;
   width: calc(100% + 1rem);

@@ -10,7 +10,7 @@ import ../rules/ledger { Entry }
 import ../rules/share { Kind, Share }
 import ../rules/tracing { entries_for, trace_entries }
 import ../state
-import ../wording { dollars, subject }
+import ../wording { dollars }
 import ../workings { route_label, working }
 import ./bars { StackedBar, percent_of }
 
@@ -38,13 +38,15 @@ pub view TraceSheet(item: Str, on.close) {
           <DayBar entry={entry} day={edit @day} scale={@highest}/>
         }
       </div>
-      <p class="note">"Each bar is one day’s charge. Pick one to see its meter readings."</p>
+      <p class="note">
+        "Each bar is one day’s charge, colored where it matches your filters. Pick one to see its meter readings."
+      </p>
       <div class="row">
         if @day is some(picked) {
-          <h3>"{subject(state.filters)} on {day_label(picked)}"</h3>
+          <h3>"How it was divided on {day_label(picked)}"</h3>
           <button class="link" on.click={@day = none}>"Show every day"</button>
         } else {
-          <h3>"{subject(state.filters)} in {state.period.label()}"</h3>
+          <h3>"How it was divided in {state.period.label()}"</h3>
         }
       </div>
       <Routes entries={@chosen}/>
@@ -75,7 +77,7 @@ view Routes(entries: [Entry]) {
   live traced = trace_entries(entries, state.filters)
   live rows = @traced.shares.map(part => as_row(part, entries))
   live columns = [
-    data_table.column("route", "Route", cell_class: "wrap"),
+    data_table.column("route", "Route", width: 460, cell_class: "wrap"),
     data_table.column("payer", "Paid by"),
     data_table.column("cents", "Share"),
   ]

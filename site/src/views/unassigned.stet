@@ -40,5 +40,10 @@ fn reason(outlet: Facet) -> Text {
   days = state.books.bill.unmetered_days(platform, state.period)
   if days.is_empty() { return "No team was measured using it" }
   if days.size == state.period.length() { return "No usage recorded on any day" }
+  (first, last) = (days[0], days[days.size - 1])
+  if days.size > 1 and last - first == days.size - 1 {
+    return "No usage recorded from {day_label(first)} to {day_label(last)}"
+  }
+
   "No usage recorded on {days.map(day_label).join(", ")}"
 }
