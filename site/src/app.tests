@@ -259,3 +259,14 @@ test "the page fits a phone, with filters and a trace open" {
   tab.click("Trace Cluster nodes")
   expect not tab.overflows_horizontally(css("dialog"))
 }
+
+test "a day's trace shows the meters that it went by, and the one that was out" {
+  tab = open_tab("/?bill=round&payer=checkout&outlet=monitoring")
+  tab.click("Trace Cluster nodes")
+  tab.click("May 12: $300.00")
+  expect tab.is_visible("None of this day’s charge matches your filters.")
+  expect tab.texts(css(".readings")) == [
+    "Kubernetes, in core-hours: Search 30 · Checkout 10 · Monitoring 40",
+    "Monitoring, in GB ingested: nothing was recorded",
+  ]
+}

@@ -35,6 +35,11 @@ pub fn working(part: Share, entries: [Entry], original: Bill) -> Text {
   }
 }
 
+pub fn list_readings(meters: Meters, platform: Platform) -> Text {
+  readings = meters.get(platform) else return "nothing was recorded"
+  readings.map(it => "{it.user.label()} {it.units.with_commas()}").join(" · ")
+}
+
 fn direct_working(part: Share, team: Team, entries: [Entry]) -> Text {
   plans = entries.filter_map(entry => entry.charge.coverage)
   if plans.is_empty() { return "Tagged to {team.label}" }

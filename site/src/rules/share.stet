@@ -25,6 +25,10 @@ pub fn Route.team(self) -> Team? {
   }
 }
 
+pub fn Route.touches(self, platform: Platform) -> Bool {
+  self is :shared(first, last, _) and (first == platform or last == platform)
+}
+
 pub fn Share.kind(self) -> Kind {
   claim (result == :unassigned) == (@route.team() is none)
 

@@ -5,13 +5,14 @@ import widgets/dialog
 import ../rules/bill { Charge }
 import ../rules/breakdown { Breakdown }
 import ../rules/calendar { Day, date_of, day_label }
+import ../rules/company { Platform }
 import ../rules/filter { Dimension }
 import ../rules/ledger { Entry }
 import ../rules/share { Kind, Share }
 import ../rules/tracing { entries_for, trace_entries }
 import ../state
 import ../wording { dollars }
-import ../workings { route_label, working }
+import ../workings { list_readings, route_label, working }
 import ./bars { StackedBar, percent_of }
 
 data RouteRow { route: Text, payer: Text, kind: Kind, how: Text, cents: Int }
@@ -50,6 +51,7 @@ pub view TraceSheet(item: Str, on.close) {
         }
       </div>
       <Routes entries={@chosen}/>
+      if @chosen is [only] { <Readings entry={only}/> }
     </div>
   </dialog.Sheet>
 }
@@ -94,7 +96,12 @@ view Routes(entries: [Entry]) {
     " + the rest " <b>{dollars(@traced.elsewhere)}</b>
     " = the whole charge " <b>{dollars(@traced.billed)}</b>
   </p>
-  <data_table.Table table={@table} label="Routes" style.max-height="max(16rem, 100dvh - 21rem)">
+  <data_table.Table
+    table={@table}
+    label="Routes"
+    empty="None of this day’s charge matches your filters."
+    style.max-height="max(16rem, 100dvh - 21rem)"
+  >
     view cell(row, field) {
       match field {
         "route" => <div class="route kind-{row.kind.name}">
@@ -106,6 +113,17 @@ view Routes(entries: [Entry]) {
       }
     }
   </data_table.Table>
+}
+
+// The meters of every platform that a day's charge reached, including their use of each other.
+view Readings(entry: Entry) {
+  live meters = state.books.bill.meters_on(entry.charge.origin.day)
+
+  for platform in Platform.all if entry.shares.any(it => it.route.touches(platform)) {
+    <p class="note readings">
+      <b>"{platform.label}, in {platform.unit}: "</b>{list_readings(@meters, platform)}
+    </p>
+  }
 }
 
 fn as_row(part: Share, entries: [Entry]) -> RouteRow {
