@@ -15,7 +15,7 @@
   :root { --glide: 0s; }
 }
 
-html { scroll-padding-top: 5rem; }
+html { scroll-padding-top: 6rem; }
 body { background: light-dark(#f3f4f8, #0e1015); font-variant-numeric: tabular-nums; }
 
 /* Each kind of spending has one color everywhere. Unassigned costs are striped as well. */

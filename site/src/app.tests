@@ -50,7 +50,7 @@ test "choosing a team filters the other charts, and changes no team's charge" {
   expect tab.texts(css(".grand-total")) == ["$12,952.00"]
   expect tab.texts(css(".tile b")) == ["$5,580.00", "$5,822.00", "$1,550.00", "$0.00"]
   expect tab.texts(css(".by-service b"))
-    == ["$9,805.00", "$0.00", "$0.00", "$0.00", "$667.00", "$0.00", "$2,480.00", "$0.00", "$0.00"]
+    == ["$0.00", "$2,480.00", "$0.00", "$0.00", "$0.00", "$0.00", "$9,805.00", "$0.00", "$667.00"]
   expect tab.texts(css(".balance b")) == ["$24,690.00", "$885.00", "$25,575.00"]
 
   tab.click("Filter to Search")
@@ -96,7 +96,7 @@ test "the flow chart follows a team's money through the platforms" {
   tab = open_tab("/?bill=round&period=month-4")
   tab.click("Checkout: $11,610.00")
   expect tab.texts(css(".stop")) == [
-    "Compute $3.9k", "Databases $6k", "Storage $1.1k", "GPU plan $600",
+    "GPU plan $600", "Databases $6k", "Compute $3.9k", "Storage $1.1k",
     "A team $6.6k", "Kubernetes $3.9k", "Monitoring $1.1k",
     "No platform $6.6k", "Kubernetes $1.7k", "Monitoring $3.4k",
     "Checkout $11.6k",
@@ -269,4 +269,15 @@ test "a day's trace shows the meters that it went by, and the one that was out" 
     "Kubernetes, in core-hours: Search 30 · Checkout 10 · Monitoring 40",
     "Monitoring, in GB ingested: nothing was recorded",
   ]
+}
+
+test "the flow chart doesn't stay dimmed after a stop's filter is undone" {
+  tab = open_tab("/?bill=round&period=month-4&payer=unassigned&service=storage")
+  tab.press_in("Storage: $150.00", "enter")
+  expect tab.count(css(".lit")) == 6
+}
+
+test "clicking about at random breaks nothing" {
+  set_time_limit(180s)
+  open_tab("/?bill=round").run_random_steps(30)
 }

@@ -19,16 +19,17 @@ pub table Platform | label: Str   | unit: Str {
 }
 
 // What the cloud provider bills for. A prepaid service is a commitment that's bought for a year.
+// Those that mostly go straight to teams come first, so that fewer of the chart's ribbons cross.
 pub table Service | label: Str      | is_prepaid: Bool {
-  compute         | "Compute"       | false
   gpus            | "GPUs"          | false
-  databases       | "Databases"     | false
-  network         | "Network"       | false
-  storage         | "Storage"       | false
-  software        | "Software"      | false
   gpu_plan        | "GPU plan"      | true
+  databases       | "Databases"     | false
   database_plan   | "Database plan" | true
+  network         | "Network"       | false
+  software        | "Software"      | false
+  compute         | "Compute"       | false
   compute_plan    | "Compute plan"  | true
+  storage         | "Storage"       | false
 }
 
 // Anyone that a charge can be tagged to, or that a meter can name.

@@ -3,7 +3,7 @@ header { justify-content: space-between; }
 .empty { margin: auto; }
 
 .scroller { margin-block: auto; padding-top: 1.4rem; overflow: auto hidden; }
-.chart { position: relative; min-width: 46rem; margin-left: 1rem; }
+.chart { position: relative; min-width: 43rem; margin-inline: 1.6rem 1.4rem; }
 svg { display: block; width: 100%; height: 100%; }
 
 path { fill: var(--kind); transition: d var(--glide); }

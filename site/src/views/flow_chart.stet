@@ -31,17 +31,21 @@ view Drawing() {
   var pointed: Facet? = none
   live courses = courses_in(state.books, state.period, state.filters)
   live layout = Layout(@courses)
+  live lit = link_totals(@courses, passing: @pointed)
 
-  // A filter can take a stop away while the pointer is still on it.
-  live followed = @layout.nodes.first_where(node => node.facet == @pointed)?.facet
-  live lit = link_totals(@courses, passing: @followed)
+  // A stop that moves or goes from under the pointer never hears it leave.
+  task stop_following {
+    restart on state.sample, state.period, state.filters
+
+    @pointed = none
+  }
 
   if @layout.nodes.is_empty() {
     <p class="empty">"Nothing was spent that matches all of these filters."</p>
     return
   }
   <div class="scroller">
-    <div class="chart" class.following={@followed is not none} style.height="{chart_height}px">
+    <div class="chart" class.following={@pointed is not none} style.height="{chart_height}px">
       <svg viewBox="0 0 100 {chart_height}" preserveAspectRatio="none" aria-hidden="true">
         for ribbon in @layout.ribbons {
           <g class="kind-{ribbon.link.kind.name}">
@@ -71,6 +75,7 @@ view Drawing() {
   <p class="note">
     "A ribbon that changes lanes in the middle is one platform serving another. It shows where the "
     "cost comes out, however many times it went round."
+    <span class="narrow-only">" Scroll the chart sideways to reach the teams."</span>
   </p>
 }
 

@@ -79,9 +79,9 @@ view Routes(entries: [Entry]) {
   live traced = trace_entries(entries, state.filters)
   live rows = @traced.shares.map(part => as_row(part, entries))
   live columns = [
-    data_table.column("route", "Route", width: 460, cell_class: "wrap"),
-    data_table.column("payer", "Paid by"),
-    data_table.column("cents", "Share"),
+    data_table.column("route", "Route", width: 420, cell_class: "wrap"),
+    data_table.column("payer", "Paid by", width: 120),
+    data_table.column("cents", "Share", width: 120),
   ]
   live table = data_table.table(
     @rows,
