@@ -7,7 +7,7 @@ import ./share { Kind, Share }
 
 // A team knows an inherited cost by the platform that it came from, and any other by its own name.
 pub type Source = item(Text) | platform(Platform)
-pub data Cause { kind: Kind, source: Source }
+pub data Cause { kind: Kind?, source: Source }
 
 // `change` leaves out what's due only to the periods' lengths.
 pub data Driver { key cause: Cause, before: Int = 0, now: Int = 0, change: Int = 0 }
@@ -15,7 +15,10 @@ pub data Driver { key cause: Cause, before: Int = 0, now: Int = 0, change: Int =
 // `extra_days_cost` is what the extra or missing days cost, at the earlier period's daily rates.
 pub data Explanation { extra_days_cost: Int = 0, drivers: List<Driver> = [] }
 
-pub fn cause_of(part: Share) -> Cause {
+fn cause_of(part: Share, filters: Filter) -> Cause {
+  // A cost that moves between kinds or teams doesn't change the company's bill, so it's no reason.
+  if filters.choice(:payer) is none { return Cause { kind: none, source: :item(part.origin.item) } }
+
   kind = part.kind()
   match part.route {
     :shared(_, last, _) if kind != :unused => Cause { kind, source: :platform(last) }
@@ -30,8 +33,10 @@ pub fn explain(books: Ledger, earlier: Period, later: Period, filters: Filter) -
   claim result.total()
     == cents_where(books.entries, later, filters) - cents_where(books.entries, earlier, filters)
 
-  pairs =
-    pair_up(books.totals_by(earlier, filters, cause_of), books.totals_by(later, filters, cause_of))
+  pairs = pair_up(
+    books.totals_by(earlier, filters, it => cause_of(it, filters)),
+    books.totals_by(later, filters, it => cause_of(it, filters)),
+  )
   var extra_days_cost = 0, drivers = List<Driver>()
   for at, pair in pairs {
     invariant extra_days_cost + drivers.sum(it => it.change) == pairs[..at].sum(difference)

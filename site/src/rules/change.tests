@@ -25,3 +25,9 @@ test "a cause that comes or goes is counted" {
   expect explain(books, :week(22), :week(23), unassigned).drivers.map(it => it.change) == [420_00]
   expect explain(books, :week(23), :week(24), unassigned).drivers.map(it => it.change) == [-420_00]
 }
+
+test "an outage and idle hours are no reason for the whole bill to change" {
+  found = explain(Ledger(round_numbers_bill()), :month(4), :month(5), Filter {})
+  expect found.drivers.map(it => (it.cause.source, it.change))
+    == [(:item("Search servers"), 31 * 50_00)]
+}

@@ -117,10 +117,10 @@ fn daily(cents: Int, period: Period) -> Text {
 
 fn title(cause: Cause) -> Text {
   match (cause.kind, cause.source) {
-    (:unassigned, :platform(platform)) => "Unassigned at {platform.label}"
+    (some(:unassigned), :platform(platform)) => "Unassigned at {platform.label}"
     (_, :platform(platform)) => "Inherited from {platform.label}"
-    (:unassigned, :item(name)) => "{name}, with no owner"
-    (:unused, :item(name)) => "{name}, left idle"
+    (some(:unassigned), :item(name)) => "{name}, with no owner"
+    (some(:unused), :item(name)) => "{name}, left idle"
     (_, :item(name)) => name
   }
 }
