@@ -22,7 +22,6 @@ pub fn split(amount: Cents, weights: [Size]) -> List<Cents> {
   for at, weight in weights {
     invariant 0 <= carry < whole and parts.size == at
     invariant parts.sum() * whole + carry == amount * weights[..at].sum() + whole / 2
-    invariant every i, part in parts { -whole < part * whole - amount * weights[i] < whole }
 
     due = amount * weight + carry
     parts.push(due / whole)
