@@ -1,5 +1,6 @@
 // The page tests use the round-numbers bill, which is worked out by hand in rules/ledger.tests.
 import test_tabs { css, open_tab, wait }
+import ./samples/invented { invent_bill }
 
 with test_tabs
 
@@ -280,4 +281,48 @@ test "the flow chart doesn't stay dimmed after a stop's filter is undone" {
 test "clicking about at random breaks nothing" {
   set_time_limit(180s)
   open_tab("/?bill=round").run_random_steps(30)
+}
+
+test "the lists' bars are as long as their amounts" {
+  tab = open_tab("/?bill=round&payer=search")
+
+  // These are $885 against Search's $12,952, and $1,550 against the nodes' $5,155.
+  expect tab.attribute(css(".by-payer .kind-unassigned"), "style") == "flex-basis: 6.83%;"
+  expect tab.attribute(css(".charges .kind-unused"), "style") == "flex-basis: 30.07%;"
+
+  // The reasons run from −$930 to +$1,550, which puts zero 37.5% of the way along.
+  expect tab.attribute(css("li:first-child .swing"), "style") == "left: 37.5%; width: 62.5%;"
+  expect tab.attribute(css("li:last-child .swing"), "style") == "left: 0%; width: 37.5%;"
+
+  // Search pays $170 of the nodes' $300 a day.
+  tab.click("Trace Cluster nodes")
+  expect tab.attribute(css(".day:first-child .kind-inherited"), "style") == "flex-basis: 56.67%;"
+}
+
+// The first ribbon's $3,900 runs from 99 to 561, and $2,400 of it goes by Monitoring.
+test "pointing at a stop lights just its part of a ribbon" {
+  tab = open_tab("/?bill=round&period=month-4&payer=checkout&service=compute")
+  tab.hover("Via Monitoring: $2,400.00")
+  expect tab.attribute(css("g:first-of-type .lit"), "d")
+    == "M11.5 99.0 C24.75 99.0 24.75 99.0 38 99.0 V383.3 C24.75 383.3 24.75 383.3 11.5 383.3 Z"
+}
+
+test "a reason gives the team's part of the platform's usage, before and after" {
+  meters = invent_bill(1).meters
+  var parts = List<Text>()
+  for (first, last) in [(121, 150), (151, 181)] {
+    var own = 0.0, all = 0.0
+    for day in first..=last {
+      for reading in (meters[day].get(:kubernetes) else []) {
+        all += F64(reading.units)
+        if reading.user == :team(:mobile) { own += F64(reading.units) }
+      }
+    }
+
+    parts.push("{(100.0 * own / all).to_fixed(0)}%")
+  }
+
+  expect parts[0] != parts[1]
+  expect open_tab("/?payer=mobile")
+    .has_text(css(".reasons"), "· {parts.join(" → ")} of its core-hours")
 }

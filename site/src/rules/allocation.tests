@@ -1,3 +1,4 @@
+import ./bill { Coverage, Reading }
 import ./company { Owner }
 import ./helpers { meters_of }
 
@@ -55,4 +56,19 @@ test "a shared cost is unassigned only where no team was measured" (
       ((platform, user, units)) => platform == last and user is :team(_) and units > 0
     )
   }
+}
+
+test "a platform's idle hours reach its users as unused prepaid" {
+  draws: List<Reading> = [Reading { user: :platform(:kubernetes), units: 6 }]
+  charge = Charge {
+    origin: Origin { day: 3, item: "Plan", service: :compute_plan },
+    cents: 1000,
+    owner: :platform(:kubernetes),
+    coverage: Coverage { yearly_price: 365_000, capacity: 10, draws },
+  }
+
+  meters = meters_of([(:kubernetes, :team(:search), 3), (:kubernetes, :team(:media), 1)])
+  expect allocate(charge, Exchange(meters)).map(it => (it.kind(), Int(it.cents)))
+    == [(:inherited, 450), (:inherited, 150), (:unused, 300), (:unused, 100)]
+  expect allocate(charge, Exchange(Map())).map(it => it.kind()) == [:unassigned, :unassigned]
 }
