@@ -248,7 +248,8 @@ test "going back closes an open trace" {
   tab = open_tab("/?bill=round")
   tab.click("April")
   tab.click("Trace VPN gateways")
-  expect tab.texts(css(".route small")) == ["Legacy VPN recorded no usage by any team"]
+  expect tab.texts(css(".route small"))
+    == ["Stopped at Legacy VPN while it recorded no team’s usage"]
   tab.back()
   expect tab.count(css("dialog")) == 0
 }

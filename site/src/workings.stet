@@ -21,7 +21,7 @@ pub fn working(part: Share, entries: [Entry], original: Bill) -> Text {
   match part.route {
     :untagged => "There’s nobody to charge"
     :direct(team) => direct_working(part, team, entries)
-    :shared(_, last, none) => "{last.label} recorded no usage by any team"
+    :shared(_, last, none) => "Stopped at {last.label} while it recorded no team’s usage"
     :shared(first, last, some(team)) => {
       handed_on = entries.sum(entry => leaving_by(entry, first, last, part.is_unused))
 

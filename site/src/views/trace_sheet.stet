@@ -92,7 +92,7 @@ view Routes(entries: [Entry]) {
   )
 
   <p class="trace-sums">
-    "These shares " <b>{dollars(@rows.sum(row => row.cents))}</b>
+    "{@rows.size.with_noun("route", "routes")} below " <b>{dollars(@rows.sum(row => row.cents))}</b>
     " + the rest " <b>{dollars(@traced.elsewhere)}</b>
     " = the whole charge " <b>{dollars(@traced.billed)}</b>
   </p>
