@@ -23,9 +23,16 @@ pub fn split(amount: Cents, weights: [Size]) -> List<Cents> {
     invariant 0 <= carry < whole and parts.size == at
     invariant parts.sum() * whole + carry == amount * weights[..at].sum() + whole / 2
 
-    due = amount * weight + carry
-    parts.push(due / whole)
-    carry = due % whole
+    // 128 bits are slow in a browser, so they're kept for the products that may need them.
+    if max(amount, whole) <= 2_000_000_000 {
+      due = amount * weight + carry
+      parts.push(due / whole)
+      carry = due % whole
+    } else {
+      due = i128(amount) * weight + carry
+      parts.push(Int(due / whole))
+      carry = Int(due % whole)
+    }
   }
 
   parts

@@ -7,3 +7,8 @@ test "an odd cent goes to the nearer part, wherever it is in the list" {
   expect split(1, [9, 1]) == [1, 0]
   expect split(1, [1, 9]) == [0, 1]
 }
+
+test "a large amount is split by large readings, though their product is over 64 bits" {
+  expect split(1_000_000_00, [92_233_719_908]) == [1_000_000_00]
+  expect split(1_000_000_00, [2_000_000_000_000, 1_000_000_000_000]) == [666_666_67, 333_333_33]
+}
