@@ -1,5 +1,7 @@
 // The page tests use the round-numbers bill, which is worked out by hand in rules/ledger.tests.
 import test_tabs { css, open_tab, wait }
+import ./rules/company { Team }
+import ./rules/ledger { Ledger }
 import ./samples/invented { invent_bill }
 
 with test_tabs
@@ -326,4 +328,14 @@ test "a reason gives the team's part of the platform's usage, before and after" 
   expect parts[0] != parts[1]
   expect open_tab("/?payer=mobile")
     .has_text(css(".reasons"), "· {parts.join(" → ")} of its core-hours")
+}
+
+// rules/model.tests checks this bill's shares as native code, and here the page's own JavaScript
+// has to come to the same cents.
+test "the page charges each team what the ledger does, on readings of a real size" {
+  books = Ledger(invent_bill(1))
+  shown = open_tab("/").texts(css(".by-payer b"))
+  expect shown[..6].map(it => cents_in(it))
+    == Team.all.map(it => books.charged_to(:team(it), :month(5)))
+  expect shown[Int(Team.analytics)] == "$41,060.32"
 }
