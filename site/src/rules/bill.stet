@@ -1,7 +1,7 @@
 // The bill as the cloud provider sends it, and the usage that the platforms measured.
 import ./calendar { Day, Period }
 import ./company { Owner, Platform, Service }
-import ./money { Cents, split }
+import ./money { Cents, is_in_proportion, split }
 
 pub const days_in_term = 365
 
@@ -53,16 +53,39 @@ pub fn total_usage(meters: Meters, platform: Platform) -> Size {
 // Spreads a plan's price over its year, so that the month it was bought in doesn't bear it all.
 pub fn daily_installments(yearly_price: Cents) -> List<Cents> {
   claim result.size == 365 and result.sum() == yearly_price
+  claim every part in result { is_in_proportion(part, yearly_price, 1, 365) }
 
   split(yearly_price, List.filled(days_in_term, Size(1)))
 }
 
 pub fn Coverage.idle(self) -> Size { max(0, @capacity - @draws.sum(draw => draw.units)) }
 
+// The hours that a day's cost is spread over. A plan that's overdrawn costs no more.
+pub spec fn paid_hours(plan: Coverage) -> Int { max(plan.capacity, drawn_hours(plan)) }
+
+pub spec fn drawn_hours(plan: Coverage) -> Int { plan.draws.sum(draw => draw.units) }
+
+pub spec fn idle_hours(plan: Coverage) -> Int { paid_hours(plan) - drawn_hours(plan) }
+
 // A prepaid charge falls to those who drew on the plan, and what nobody drew falls to its buyer.
 pub fn Charge.portions(self) -> List<Portion> {
   claim result.sum(portion => portion.cents) == @cents
   claim every portion in result { not portion.is_unused or portion.owner == @owner }
+  claim if @coverage is none { result == [Portion { owner: @owner, cents: @cents }] }
+
+  // A plan has a portion for each draw, and a last one for its idle hours.
+  claim if @coverage is some(plan) {
+    result.size == plan.draws.size + 1 and every at, portion in result {
+      if plan.draws.get(at) is some(draw) {
+        portion.owner == draw.user
+          and not portion.is_unused
+          and is_in_proportion(portion.cents, @cents, draw.units, paid_hours(plan))
+      } else {
+        portion.is_unused
+          and is_in_proportion(portion.cents, @cents, idle_hours(plan), paid_hours(plan))
+      }
+    }
+  }
 
   coverage = @coverage else return [Portion { owner: @owner, cents: @cents }]
   parts = split(@cents, coverage.draws.map(draw => draw.units) + [coverage.idle()])

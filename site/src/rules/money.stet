@@ -2,16 +2,16 @@
 
 pub type Cents = Int where it >= 0
 
+// Whether `part` is less than a cent from `weight / whole` of the amount.
+pub spec fn is_in_proportion(part: Int, amount: Int, weight: Int, whole: Int) -> Bool {
+  -whole < part * whole - amount * weight < whole
+}
+
 // Divides an amount in proportion to the weights, without losing or making a cent.
 pub fn split(amount: Cents, weights: [Size]) -> List<Cents> {
   require weights.sum() > 0
   claim result.size == weights.size and result.sum() == amount
-
-  // Each part is less than a cent from its exact proportion.
-  claim every i, part in result {
-    -weights.sum() < part * weights.sum() - amount * weights[i] < weights.sum()
-  }
-
+  claim every i, part in result { is_in_proportion(part, amount, weights[i], weights.sum()) }
   claim every i, part in result { weights[i] > 0 or part == 0 }
 
   whole: Int = weights.sum()
