@@ -6,6 +6,8 @@ pub data Breakdown { direct: Int = 0, inherited: Int = 0, unused: Int = 0, unass
 pub fn Breakdown.total(self) -> Int { @direct + @inherited + @unused + @unassigned }
 
 pub fn Breakdown.part(self, kind: Kind) -> Int {
+  claim result == [@direct, @inherited, @unused, @unassigned][Int(kind)]
+
   match kind {
     :direct => @direct
     :inherited => @inherited

@@ -6,7 +6,7 @@ import ./calendar { Period, day_count }
 import ./company { Team }
 import ./exchange { Exchange }
 import ./filter { Dimension, Facet, Filter, Payer }
-import ./share { Share }
+import ./share { Kind, Share }
 
 pub type Entry { pub readonly charge: Charge, pub readonly shares: List<Share> }
   claim @shares.sum(share => share.cents) == @charge.cents
@@ -45,8 +45,24 @@ pub spec fn matching_cents(shares: [Share], filter: Filter) -> Int {
   shares.sum(share => if filter.matches(share) { share.cents } else { 0 })
 }
 
+// The part of a total that's of one kind.
+pub spec fn cents_of_kind(entries: [Entry], period: Period, filter: Filter, kind: Kind) -> Int {
+  entries.sum(entry => if period.has(entry.charge.origin.day) {
+    matching_cents_of_kind(entry.shares, filter, kind)
+  } else {
+    0
+  })
+}
+
+pub spec fn matching_cents_of_kind(shares: [Share], filter: Filter, kind: Kind) -> Int {
+  shares.sum(share => if filter.matches(share) and share.kind() == kind { share.cents } else { 0 })
+}
+
 pub fn Ledger.breakdown(self, period: Period, filter: Filter) -> Breakdown {
   claim result.total() == cents_where(@entries, period, filter)
+  claim every kind: Kind {
+    result.part(kind) == cents_of_kind(@entries, period, filter, kind)
+  }
 
   var found = Breakdown {}
   for entry in @entries {
@@ -58,6 +74,9 @@ pub fn Ledger.breakdown(self, period: Period, filter: Filter) -> Breakdown {
 
 pub fn Entry.add_to(self, edit found: Breakdown, filter: Filter) {
   claim found.total() == old found.total() + matching_cents(@shares, filter)
+  claim every kind: Kind {
+    found.part(kind) == (old found).part(kind) + matching_cents_of_kind(@shares, filter, kind)
+  }
 
   for share in @shares {
     if filter.matches(share) { found.add(share) }

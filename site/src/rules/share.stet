@@ -31,6 +31,9 @@ pub fn Route.touches(self, platform: Platform) -> Bool {
 
 pub fn Share.kind(self) -> Kind {
   claim (result == :unassigned) == (@route.team() is none)
+  claim (result == :unused) == (@is_unused and @route.team() is not none)
+  claim (result == :direct) == (not @is_unused and @route is :direct(_))
+  claim (result == :inherited) == (not @is_unused and @route is :shared(_, _, some(_)))
 
   match @route {
     :untagged | :shared(_, _, none) => :unassigned
