@@ -2,8 +2,14 @@
 import ./bill { Charge, Meters, Origin, Portion, total_usage, usage }
 import ./company { Platform, Team }
 import ./exchange { Exchange }
+import ./fairness {
+  Passage, cents_in, cents_inherited, follows_usage, is_in, is_near, pays_by_usage, roundings,
+  units_used, units_used_by_teams,
+}
 import ./money { split }
 import ./share { Route, Share }
+
+part proofs/allocation
 
 // A team inherits a cost only from a platform that it was measured using, and never a cost that was
 // billed to a platform with no recorded usage.
@@ -20,8 +26,17 @@ pub fn allocate(charge: Charge, exchange: Exchange) -> List<Share> {
     share.origin == charge.origin and is_measured(share.route, exchange.meters)
   }
 
+  claim follows_usage(result, exchange.meters, roundings(charge))
+
   var shares = List<Share>()
-  for portion in charge.portions() { shares.append(deliver(charge.origin, portion, exchange)) }
+  for at, portion in charge.portions() {
+    invariant follows_usage(shares, exchange.meters, at)
+
+    more = deliver(charge.origin, portion, exchange)
+    proof usage_slack_adds_up(shares, more, exchange.meters, at)
+    shares.append(more)
+  }
+
   shares
 }
 
@@ -31,6 +46,7 @@ fn deliver(origin: Origin, portion: Portion, exchange: Exchange) -> List<Share> 
     share.origin == origin and is_measured(share.route, exchange.meters)
   }
 
+  claim follows_usage(result, exchange.meters, 1)
   claim if portion.owner is some(:team(team)) { result.all(share => share.route == :direct(team)) }
   claim if portion.owner is none { result.all(share => share.route.team() is none) }
 
@@ -50,14 +66,22 @@ fn pass_along(whole: Share, first: Platform, exchange: Exchange) -> List<Share> 
     share.origin == whole.origin and is_measured(share.route, exchange.meters)
   }
 
+  claim follows_usage(result, exchange.meters, 1)
+
   if total_usage(exchange.meters, first) == 0 {
     return [Share { ..whole, route: :shared(first, first, none) }]
   }
 
   var shares = List<Share>()
   for at, cents in split(whole.cents, exchange.exit_weights(first)) {
+    invariant follows_usage(shares, exchange.meters, 1)
+    invariant every share in shares { share.route is :shared(_, last, _) and Int(last) < at }
+
     if cents == 0 { continue }
-    shares.append(hand_to_teams(Share { ..whole, cents }, first, Platform.all[at], exchange.meters))
+    more = hand_to_teams(Share { ..whole, cents }, first, Platform.all[at], exchange.meters)
+    spec passage = Passage { first, last: Platform.all[at], is_unused: whole.is_unused }
+    proof new_passage_adds_no_slack(shares, more, exchange.meters, passage)
+    shares.append(more)
   }
 
   shares
@@ -65,21 +89,42 @@ fn pass_along(whole: Share, first: Platform, exchange: Exchange) -> List<Share> 
 
 fn hand_to_teams(whole: Share, first: Platform, last: Platform, meters: Meters) -> List<Share> {
   proved require total_usage(meters, first) > 0
+  spec passage = Passage { first, last, is_unused: whole.is_unused }
   claim result.sum(share => share.cents) == whole.cents
   claim every share in result {
     share.origin == whole.origin and is_measured(share.route, meters)
   }
 
+  claim every share in result { is_in(share, passage) }
+
+  claim follows_usage(result, meters, 1)
+
   weights = Team.all.map(team => usage(meters, last, :team(team)))
+  prove weights.sum() == units_used_by_teams(meters, last)
+  prove every team: Team { weights[Int(team)] == units_used(meters, last, :team(team)) }
   if weights.sum() == 0 {
+    proof one_passage_follows_usage(
+      [Share { ..whole, route: :shared(first, last, none) }],
+      meters,
+      passage,
+    )
     return [Share { ..whole, route: :shared(first, last, none) }]
   }
 
   var shares = List<Share>()
-  for at, cents in split(whole.cents, weights) {
+  parts = split(whole.cents, weights)
+  for at, cents in parts {
+    invariant every share in shares { is_in(share, passage) and is_measured(share.route, meters) }
+    invariant shares.sum(share => share.cents) == parts[..at].sum()
+    invariant every team: Team {
+      cents_inherited(shares, passage, team) == if Int(team) < at { parts[Int(team)] } else { 0 }
+    }
+
     if cents == 0 { continue }
+    proof use_is_measured(meters, first, last, Team.all[at])
     shares.push(Share { ..whole, route: :shared(first, last, Team.all[at]), cents })
   }
 
+  proof one_passage_follows_usage(shares, meters, passage)
   shares
 }

@@ -28,7 +28,12 @@ pub fn Bill.total(self, period: Period) -> Int {
   @charges.sum(charge => if period.has(charge.origin.day) { charge.cents } else { 0 })
 }
 
-pub fn Bill.meters_on(self, day: Day) -> Meters { @meters.get(day) else Map() }
+pub fn Bill.meters_on(self, day: Day) -> Meters {
+  // No other day's readings are borrowed.
+  claim if @meters.get(day) is some(own) { identical(result, own) } else { result.size == 0 }
+
+  @meters.get(day) else Map()
+}
 
 // Returns what one user took from a platform in a period, and what all of its users did.
 pub fn Bill.part_of_usage(self, platform: Platform, user: Owner, period: Period) -> (Int, Int) {

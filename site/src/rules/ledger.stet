@@ -5,6 +5,7 @@ import ./breakdown { Breakdown }
 import ./calendar { Period, day_count }
 import ./company { Team }
 import ./exchange { Exchange }
+import ./fairness { follows_usage, roundings }
 import ./filter { Dimension, Facet, Filter, Payer }
 import ./share { Kind, Share }
 
@@ -18,6 +19,9 @@ pub type Ledger { pub readonly bill: Bill, pub readonly entries: List<Entry> }
     every share in entry.shares {
       is_measured(share.route, @bill.meters_on(entry.charge.origin.day))
     }
+  }
+  claim every entry in @entries {
+    follows_usage(entry.shares, @bill.meters_on(entry.charge.origin.day), roundings(entry.charge))
   }
 
 pub fn Ledger.new(take bill: Bill) -> Ledger {

@@ -1,0 +1,68 @@
+// What it means for a charge to be divided fairly. The allocation is proved to do so. This reads
+// the meters and the plans for itself, so that a slip in the code can't also change what's asked of
+// it.
+import ./bill { Charge, Coverage, Meters, idle_hours, paid_hours }
+import ./company { Owner, Platform, Team }
+import ./share { Route, Share }
+
+pub spec fn units_used(meters: Meters, platform: Platform, user: Owner) -> Int {
+  readings = meters.get(platform) else return 0
+  readings.sum(reading => if reading.user == user { reading.units } else { 0 })
+}
+
+pub spec fn units_used_by_teams(meters: Meters, platform: Platform) -> Int {
+  Team.all.sum(team => units_used(meters, platform, :team(team)))
+}
+
+// Whether `part` is `weight / whole` of the amount, give or take `slack` cents.
+pub spec fn is_near(part: Int, amount: Int, weight: Int, whole: Int, slack: Int) -> Bool {
+  -(slack * whole) <= part * whole - amount * weight <= slack * whole
+}
+
+// Each of a plan's draws is rounded by itself, and so are its idle hours.
+pub spec fn roundings(charge: Charge) -> Int {
+  if charge.coverage is some(plan) { plan.draws.size + 1 } else { 1 }
+}
+
+// The used or unused money that was billed to the platform `first`, and got as far as `last`.
+pub data Passage { first: Platform, last: Platform, is_unused: Bool }
+
+pub spec fn is_in(share: Share, passage: Passage) -> Bool {
+  share.route is :shared(first, last, _)
+    and Passage { first, last, is_unused: share.is_unused } == passage
+}
+
+pub spec fn cents_in(shares: [Share], passage: Passage) -> Int {
+  shares.sum(share => if is_in(share, passage) { share.cents } else { 0 })
+}
+
+pub spec fn cents_inherited(shares: [Share], passage: Passage, team: Team) -> Int {
+  shares.sum(
+    share => if is_in(share, passage) and share.route is :shared(_, _, payer) and payer == team {
+      share.cents
+    } else {
+      0
+    }
+  )
+}
+
+// Of what a platform hands out, each team pays the same part as it had of the teams' usage.
+pub spec fn follows_usage(shares: [Share], meters: Meters, slack: Int) -> Bool {
+  opaque
+
+  every passage: Passage {
+    every team: Team { pays_by_usage(shares, meters, passage, team, slack) }
+  }
+}
+
+pub spec fn pays_by_usage(
+  shares: [Share],
+  meters: Meters,
+  passage: Passage,
+  team: Team,
+  slack: Int,
+) -> Bool {
+  own = units_used(meters, passage.last, :team(team))
+  all = units_used_by_teams(meters, passage.last)
+  is_near(cents_inherited(shares, passage, team), cents_in(shares, passage), own, all, slack)
+}
