@@ -1,12 +1,15 @@
 // Divides one charge among those who pay for it.
-import ./bill { Charge, Meters, Origin, Portion, total_usage, usage }
-import ./company { Platform, Team }
+import ./bill {
+  Charge, Meters, Origin, Portion, Reading, divides_plan, paid_hours, total_usage, usage,
+}
+import ./company { Owner, Platform, Team }
 import ./exchange { Exchange }
 import ./fairness {
-  Passage, cents_in, cents_inherited, follows_usage, is_in, is_near, pays_by_usage, roundings,
-  units_used, units_used_by_teams,
+  Passage, may_be_billed, cents_billed_to, follows_plan, is_billed_to, pays_for_draws,
+  spares_no_user, cents_in, cents_inherited, follows_usage, is_in, is_near, pays_by_usage,
+  roundings, units_used, units_used_by_teams,
 }
-import ./money { split }
+import ./money { is_in_proportion, split }
 import ./share { Route, Share }
 
 part proofs/allocation
@@ -27,16 +30,25 @@ pub fn allocate(charge: Charge, exchange: Exchange) -> List<Share> {
   }
 
   claim follows_usage(result, exchange.meters, roundings(charge))
+  claim follows_plan(result, charge)
+  claim every share in result {
+    may_be_billed(share, charge) and spares_no_user(share.route, exchange.meters)
+  }
 
+  portions = charge.portions()
   var shares = List<Share>()
-  for at, portion in charge.portions() {
+  for at, portion in portions {
+    invariant come_from(shares, portions[..at])
+    invariant every share in shares { may_be_billed(share, charge) }
     invariant follows_usage(shares, exchange.meters, at)
 
     more = deliver(charge.origin, portion, exchange)
     proof usage_slack_adds_up(shares, more, exchange.meters, at)
+    proof portion_is_added(shares, more, portions, at)
     shares.append(more)
   }
 
+  proof portions_follow_plan(shares, portions, charge)
   shares
 }
 
@@ -47,6 +59,11 @@ fn deliver(origin: Origin, portion: Portion, exchange: Exchange) -> List<Share> 
   }
 
   claim follows_usage(result, exchange.meters, 1)
+  claim every share in result {
+    is_billed_to(share, portion.owner, portion.is_unused)
+      and spares_no_user(share.route, exchange.meters)
+  }
+
   claim if portion.owner is some(:team(team)) { result.all(share => share.route == :direct(team)) }
   claim if portion.owner is none { result.all(share => share.route.team() is none) }
 
@@ -67,6 +84,10 @@ fn pass_along(whole: Share, first: Platform, exchange: Exchange) -> List<Share> 
   }
 
   claim follows_usage(result, exchange.meters, 1)
+  claim every share in result {
+    is_billed_to(share, :platform(first), whole.is_unused)
+      and spares_no_user(share.route, exchange.meters)
+  }
 
   if total_usage(exchange.meters, first) == 0 {
     return [Share { ..whole, route: :shared(first, first, none) }]
@@ -95,7 +116,9 @@ fn hand_to_teams(whole: Share, first: Platform, last: Platform, meters: Meters) 
     share.origin == whole.origin and is_measured(share.route, meters)
   }
 
-  claim every share in result { is_in(share, passage) }
+  claim every share in result {
+    is_in(share, passage) and spares_no_user(share.route, meters)
+  }
 
   claim follows_usage(result, meters, 1)
 

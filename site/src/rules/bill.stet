@@ -72,25 +72,27 @@ pub spec fn drawn_hours(plan: Coverage) -> Int { plan.draws.sum(draw => draw.uni
 
 pub spec fn idle_hours(plan: Coverage) -> Int { paid_hours(plan) - drawn_hours(plan) }
 
+// A plan has a portion for each draw, and a last one for its idle hours.
+pub spec fn divides_plan(portions: [Portion], charge: Charge, plan: Coverage) -> Bool {
+  portions.size == plan.draws.size + 1 and every at, portion in portions {
+    if plan.draws.get(at) is some(draw) {
+      portion.owner == draw.user
+        and not portion.is_unused
+        and is_in_proportion(portion.cents, charge.cents, draw.units, paid_hours(plan))
+    } else {
+      portion.owner == charge.owner
+        and portion.is_unused
+        and is_in_proportion(portion.cents, charge.cents, idle_hours(plan), paid_hours(plan))
+    }
+  }
+}
+
 // A prepaid charge falls to those who drew on the plan, and what nobody drew falls to its buyer.
 pub fn Charge.portions(self) -> List<Portion> {
   claim result.sum(portion => portion.cents) == @cents
   claim every portion in result { not portion.is_unused or portion.owner == @owner }
   claim if @coverage is none { result == [Portion { owner: @owner, cents: @cents }] }
-
-  // A plan has a portion for each draw, and a last one for its idle hours.
-  claim if @coverage is some(plan) {
-    result.size == plan.draws.size + 1 and every at, portion in result {
-      if plan.draws.get(at) is some(draw) {
-        portion.owner == draw.user
-          and not portion.is_unused
-          and is_in_proportion(portion.cents, @cents, draw.units, paid_hours(plan))
-      } else {
-        portion.is_unused
-          and is_in_proportion(portion.cents, @cents, idle_hours(plan), paid_hours(plan))
-      }
-    }
-  }
+  claim if @coverage is some(plan) { divides_plan(result, self, plan) }
 
   coverage = @coverage else return [Portion { owner: @owner, cents: @cents }]
   parts = split(@cents, coverage.draws.map(draw => draw.units) + [coverage.idle()])

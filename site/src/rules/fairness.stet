@@ -66,3 +66,48 @@ pub spec fn pays_by_usage(
   all = units_used_by_teams(meters, passage.last)
   is_near(cents_inherited(shares, passage, team), cents_in(shares, passage), own, all, slack)
 }
+
+// A shared cost is left unassigned only at a platform that no team was measured using.
+pub spec fn spares_no_user(route: Route, meters: Meters) -> Bool {
+  :shared(_, last, none) = route else return true
+  units_used_by_teams(meters, last) == 0
+}
+
+// Whose cost a share was, before any platform passed it on.
+pub spec fn billed_to(route: Route) -> Owner? {
+  match route {
+    :direct(team) => :team(team)
+    :shared(first, _, _) => :platform(first)
+    :untagged => none
+  }
+}
+
+pub spec fn is_billed_to(share: Share, owner: Owner?, is_unused: Bool) -> Bool {
+  billed_to(share.route) == owner and share.is_unused == is_unused
+}
+
+pub spec fn cents_billed_to(shares: [Share], owner: Owner?, is_unused: Bool) -> Int {
+  shares.sum(share => if is_billed_to(share, owner, is_unused) { share.cents } else { 0 })
+}
+
+// An ordinary charge is all its owner's. Only a plan has unused hours, and they're all its buyer's.
+pub spec fn may_be_billed(share: Share, charge: Charge) -> Bool {
+  if charge.coverage is none { return is_billed_to(share, charge.owner, false) }
+  if share.is_unused { billed_to(share.route) == charge.owner } else { share.route != :untagged }
+}
+
+// A plan's users are billed for the hours that they drew, and its buyer for the idle ones.
+pub spec fn follows_plan(shares: [Share], charge: Charge) -> Bool {
+  opaque
+
+  plan = charge.coverage else return true
+  idle = cents_billed_to(shares, charge.owner, true)
+  is_near(idle, charge.cents, idle_hours(plan), paid_hours(plan), 1)
+    and every user: Owner { pays_for_draws(shares, charge.cents, plan, user) }
+}
+
+pub spec fn pays_for_draws(shares: [Share], price: Int, plan: Coverage, user: Owner) -> Bool {
+  hours = plan.draws.sum(draw => if draw.user == user { draw.units } else { 0 })
+  slack = plan.draws.count(draw => draw.user == user)
+  is_near(cents_billed_to(shares, user, false), price, hours, paid_hours(plan), slack)
+}

@@ -1,9 +1,9 @@
-// The specification's three rules, for any bill at all.
+// The specification's rules, for any bill at all.
 import ./bill { Meters }
 import ./calendar { Period }
 import ./company { Platform, Team }
 import ./filter { Facet, Filter, Payer }
-import ./ledger { Entry, Ledger, Subtotal, cents_where, matching_cents }
+import ./ledger { Entry, Ledger, Subtotal, cents_where, matching_cents, matching_cents_of_kind }
 import ./share { Share }
 
 pub proof fn teams_and_unassigned_equal_the_bill(books: Ledger, period: Period) {
@@ -41,6 +41,18 @@ pub proof fn unmeasured_costs_stay_unassigned(books: Ledger, platform: Platform)
       }
     }
   }
+}
+
+// Nobody else pays any of it, and none of it is unassigned.
+pub proof fn a_tagged_charge_goes_to_its_team(entry: Entry, team: Team) {
+  require entry.charge.owner == :team(team), entry.charge.coverage is none
+  claim matching_cents_of_kind(entry.shares, only(:team(team)), :direct) == entry.charge.cents
+  claim every share in entry.shares { share.route.team() == team }
+}
+
+pub proof fn an_untagged_charge_goes_to_no_team(entry: Entry) {
+  require entry.charge.owner is none, entry.charge.coverage is none
+  claim every share in entry.shares { share.kind() == :unassigned }
 }
 
 spec fn recorded_nothing(meters: Meters, platform: Platform) -> Bool {

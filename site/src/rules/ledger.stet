@@ -5,19 +5,23 @@ import ./breakdown { Breakdown }
 import ./calendar { Period, day_count }
 import ./company { Team }
 import ./exchange { Exchange }
-import ./fairness { follows_usage, roundings }
+import ./fairness { follows_plan, follows_usage, may_be_billed, roundings, spares_no_user }
 import ./filter { Dimension, Facet, Filter, Payer }
 import ./share { Kind, Share }
 
 pub type Entry { pub readonly charge: Charge, pub readonly shares: List<Share> }
   claim @shares.sum(share => share.cents) == @charge.cents
-  claim every share in @shares { share.origin == @charge.origin }
+  claim every share in @shares {
+    share.origin == @charge.origin and may_be_billed(share, @charge)
+  }
+  claim follows_plan(@shares, @charge)
 
 pub type Ledger { pub readonly bill: Bill, pub readonly entries: List<Entry> }
   claim identical(@entries.map(entry => entry.charge), @bill.charges)
   claim every entry in @entries {
     every share in entry.shares {
-      is_measured(share.route, @bill.meters_on(entry.charge.origin.day))
+      meters = @bill.meters_on(entry.charge.origin.day)
+      is_measured(share.route, meters) and spares_no_user(share.route, meters)
     }
   }
   claim every entry in @entries {

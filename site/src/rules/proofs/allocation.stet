@@ -71,3 +71,81 @@ proof fn usage_slack_adds_up(shares: [Share], more: [Share], meters: Meters, sla
 
   passages_add_up(shares, more)
 }
+
+spec fn cents_held(portions: [Portion], owner: Owner?, is_unused: Bool) -> Int {
+  portions.sum(it => if it.owner == owner and it.is_unused == is_unused { it.cents } else { 0 })
+}
+
+// Each owner's shares add up to its portions, and each share comes from one of them.
+spec fn come_from(shares: [Share], portions: [Portion]) -> Bool {
+  opaque
+
+  every owner: Owner? {
+    every is_unused: Bool {
+      cents_billed_to(shares, owner, is_unused) == cents_held(portions, owner, is_unused)
+    }
+  }
+}
+
+proof fn one_owner_only(shares: [Share], portion: Portion, owner: Owner?, is_unused: Bool) {
+  require every share in shares { is_billed_to(share, portion.owner, portion.is_unused) }
+  claim cents_billed_to(shares, owner, is_unused)
+    == if portion.owner == owner and portion.is_unused == is_unused {
+      shares.sum(share => share.cents)
+    } else {
+      0
+    }
+}
+
+proof fn portion_is_added(shares: [Share], more: [Share], portions: [Portion], at: Int) {
+  require 0 <= at < portions.size, come_from(shares, portions[..at])
+  require more.sum(share => share.cents) == portions[at].cents
+  require every share in more {
+    is_billed_to(share, portions[at].owner, portions[at].is_unused)
+  }
+
+  claim come_from(shares + more, portions[..at + 1])
+
+  prove every owner: Owner? {
+    every is_unused: Bool {
+      cents_billed_to(shares + more, owner, is_unused)
+        == cents_held(portions[..at + 1], owner, is_unused)
+    }
+  } by {
+    one_owner_only(more, portions[at], owner, is_unused)
+  }
+}
+
+proof fn draws_add_up(portions: [Portion], draws: [Reading], price: Int, hours: Int, user: Owner) {
+  require portions.size == draws.size + 1, portions[draws.size].is_unused
+  require every at, draw in draws {
+    portions[at].owner == draw.user
+      and not portions[at].is_unused
+      and is_in_proportion(portions[at].cents, price, draw.units, hours)
+  }
+
+  claim is_near(
+    cents_held(portions, user, false),
+    price,
+    draws.sum(draw => if draw.user == user { draw.units } else { 0 }),
+    hours,
+    draws.count(draw => draw.user == user),
+  )
+
+  if draws.size > 0 { draws_add_up(portions[1..], draws[1..], price, hours, user) }
+}
+
+proof fn portions_follow_plan(shares: [Share], portions: [Portion], charge: Charge) {
+  require if charge.coverage is some(plan) { divides_plan(portions, charge, plan) }
+  require come_from(shares, portions)
+  claim follows_plan(shares, charge)
+
+  if charge.coverage is some(plan) {
+    prove every user: Owner { pays_for_draws(shares, charge.cents, plan, user) } by {
+      draws_add_up(portions, plan.draws, charge.cents, paid_hours(plan), user)
+    }
+
+    prove cents_held(portions[..plan.draws.size], charge.owner, true) == 0
+    prove cents_held(portions, charge.owner, true) == portions[plan.draws.size].cents
+  }
+}
