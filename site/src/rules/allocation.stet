@@ -5,9 +5,9 @@ import ./bill {
 import ./company { Owner, Platform, Team }
 import ./exchange { Exchange }
 import ./fairness {
-  Passage, may_be_billed, cents_billed_to, follows_plan, is_billed_to, pays_for_draws,
-  spares_no_user, cents_in, cents_inherited, follows_usage, is_in, is_near, pays_by_usage,
-  roundings, units_used, units_used_by_teams,
+  Passage, may_be_billed, cents_billed_to, follows_plan, follows_readings, is_billed_to,
+  pays_for_draws, spares_no_user, cents_in, cents_inherited, follows_usage, is_in, is_near,
+  pays_by_usage, reaches, roundings, units_used, units_used_by_teams,
 }
 import ./money { is_in_proportion, split }
 import ./share { Route, Share }
@@ -32,7 +32,9 @@ pub fn allocate(charge: Charge, exchange: Exchange) -> List<Share> {
   claim follows_usage(result, exchange.meters, roundings(charge))
   claim follows_plan(result, charge)
   claim every share in result {
-    may_be_billed(share, charge) and spares_no_user(share.route, exchange.meters)
+    may_be_billed(share, charge)
+      and spares_no_user(share.route, exchange.meters)
+      and follows_readings(share.route, exchange.meters)
   }
 
   portions = charge.portions()
@@ -62,6 +64,7 @@ fn deliver(origin: Origin, portion: Portion, exchange: Exchange) -> List<Share> 
   claim every share in result {
     is_billed_to(share, portion.owner, portion.is_unused)
       and spares_no_user(share.route, exchange.meters)
+      and follows_readings(share.route, exchange.meters)
   }
 
   claim if portion.owner is some(:team(team)) { result.all(share => share.route == :direct(team)) }
@@ -87,6 +90,7 @@ fn pass_along(whole: Share, first: Platform, exchange: Exchange) -> List<Share> 
   claim every share in result {
     is_billed_to(share, :platform(first), whole.is_unused)
       and spares_no_user(share.route, exchange.meters)
+      and follows_readings(share.route, exchange.meters)
   }
 
   if total_usage(exchange.meters, first) == 0 {
@@ -109,7 +113,7 @@ fn pass_along(whole: Share, first: Platform, exchange: Exchange) -> List<Share> 
 }
 
 fn hand_to_teams(whole: Share, first: Platform, last: Platform, meters: Meters) -> List<Share> {
-  proved require total_usage(meters, first) > 0
+  proved require total_usage(meters, first) > 0, reaches(meters, first, last)
   spec passage = Passage { first, last, is_unused: whole.is_unused }
   claim result.sum(share => share.cents) == whole.cents
   claim every share in result {
@@ -117,7 +121,9 @@ fn hand_to_teams(whole: Share, first: Platform, last: Platform, meters: Meters) 
   }
 
   claim every share in result {
-    is_in(share, passage) and spares_no_user(share.route, meters)
+    is_in(share, passage)
+      and spares_no_user(share.route, meters)
+      and follows_readings(share.route, meters)
   }
 
   claim follows_usage(result, meters, 1)

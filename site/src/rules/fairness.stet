@@ -111,3 +111,32 @@ pub spec fn pays_for_draws(shares: [Share], price: Int, plan: Coverage, user: Ow
   slack = plan.draws.count(draw => draw.user == user)
   is_near(cents_billed_to(shares, user, false), price, hours, paid_hours(plan), slack)
 }
+
+pub spec fn serves(meters: Meters, platform: Platform, user: Platform) -> Bool {
+  readings = meters.get(platform) else return false
+  readings.any(reading => reading.user == :platform(user) and reading.units > 0)
+}
+
+// Whether no platform outside the group was measured using one that's inside it.
+pub spec fn is_closed(group: [Platform], meters: Meters) -> Bool {
+  every platform in group {
+    every user: Platform {
+      if serves(meters, platform, user) { group.has(user) }
+    }
+  }
+}
+
+// Whether a chain of readings leads from `first` to `last`. A platform that recorded nothing serves
+// nobody, so no chain goes through it.
+pub spec fn reaches(meters: Meters, first: Platform, last: Platform) -> Bool {
+  opaque
+
+  every group: List<Platform> {
+    if is_closed(group, meters) and group.has(first) { group.has(last) }
+  }
+}
+
+pub spec fn follows_readings(route: Route, meters: Meters) -> Bool {
+  :shared(first, last, _) = route else return true
+  reaches(meters, first, last)
+}

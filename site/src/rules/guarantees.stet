@@ -2,6 +2,7 @@
 import ./bill { Meters }
 import ./calendar { Period }
 import ./company { Platform, Team }
+import ./fairness { is_closed, reaches, serves, units_used_by_teams }
 import ./filter { Facet, Filter, Payer }
 import ./ledger { Entry, Ledger, Subtotal, cents_where, matching_cents, matching_cents_of_kind }
 import ./share { Share }
@@ -40,6 +41,50 @@ pub proof fn unmeasured_costs_stay_unassigned(books: Ledger, platform: Platform)
         share.kind() == :unassigned
       }
     }
+  }
+}
+
+// Suppose that the `upstream` platforms serve no platform but each other and one that recorded
+// nothing. Then a cost of theirs leaves by one of them, or else it's unassigned at that one.
+pub proof fn a_cost_stops_at_an_unmetered_platform(
+  books: Ledger,
+  at: Int,
+  upstream: List<Platform>,
+  unmetered: Platform,
+) {
+  require 0 <= at < books.entries.size
+
+  spec entry = books.entries[at]
+  spec meters = books.bill.meters_on(entry.charge.origin.day)
+
+  require recorded_nothing(meters, unmetered)
+  require every platform in upstream {
+    every user: Platform {
+      if serves(meters, platform, user) { upstream.has(user) or user == unmetered }
+    }
+  }
+
+  claim every share in entry.shares {
+    if share.route is :shared(first, last, _) and upstream.has(first) and not upstream.has(last) {
+      share.route == :shared(first, unmetered, none)
+    }
+  }
+
+  prove is_closed(Platform.all.filter(it => upstream.has(it) or it == unmetered), meters)
+}
+
+pub proof fn a_cost_with_measured_users_is_assigned(books: Ledger, at: Int, platform: Platform) {
+  require 0 <= at < books.entries.size
+
+  spec entry = books.entries[at]
+  spec meters = books.bill.meters_on(entry.charge.origin.day)
+
+  require every last: Platform {
+    if reaches(meters, platform, last) { units_used_by_teams(meters, last) > 0 }
+  }
+
+  claim every share in entry.shares {
+    if share.route is :shared(first, _, _) and first == platform { share.kind() != :unassigned }
   }
 }
 

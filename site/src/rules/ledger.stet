@@ -5,7 +5,9 @@ import ./breakdown { Breakdown }
 import ./calendar { Period, day_count }
 import ./company { Team }
 import ./exchange { Exchange }
-import ./fairness { follows_plan, follows_usage, may_be_billed, roundings, spares_no_user }
+import ./fairness {
+  follows_plan, follows_readings, follows_usage, may_be_billed, roundings, spares_no_user,
+}
 import ./filter { Dimension, Facet, Filter, Payer }
 import ./share { Kind, Share }
 
@@ -21,7 +23,9 @@ pub type Ledger { pub readonly bill: Bill, pub readonly entries: List<Entry> }
   claim every entry in @entries {
     every share in entry.shares {
       meters = @bill.meters_on(entry.charge.origin.day)
-      is_measured(share.route, meters) and spares_no_user(share.route, meters)
+      is_measured(share.route, meters)
+        and spares_no_user(share.route, meters)
+        and follows_readings(share.route, meters)
     }
   }
   claim every entry in @entries {
