@@ -2,13 +2,12 @@
 // works out where it finally comes out, which accountants call the reciprocal method.
 //
 // The answer is only a set of weights for `money.split`, so floating point can't lose any money.
+import ./balance { is_balanced, is_reciprocal, parts_in_whole }
 import ./bill { Meters, Reading }
 import ./company { Platform }
 import ./fairness { reaches, serves }
 
 part proofs/exchange
-
-const parts_in_whole = 1_000_000_000
 
 // Where one platform's costs go. Both lists have a place for each platform: `onward` is what goes
 // to it to be passed along again, and `leaving` is what leaves the platforms there.
@@ -17,7 +16,7 @@ type Outflow { onward: List<F64>, leaving: List<F64> }
 
 // One day's meters, and what follows from them.
 pub type Exchange { pub readonly meters: Meters, exits: List<List<Size>> }
-  claim exits_are_in_reach(@exits, @meters)
+  claim exits_are_in_reach(@exits, @meters) and is_reciprocal(@exits, @meters)
 
 // A cost leaves only by a platform that a chain of readings leads to.
 spec fn exits_are_in_reach(exits: [List<Size>], meters: Meters) -> Bool {
@@ -31,7 +30,9 @@ spec fn exits_are_in_reach(exits: [List<Size>], meters: Meters) -> Bool {
 pub fn Exchange.new(take meters: Meters) -> Exchange {
   claim identical(result.meters, meters)
 
-  Exchange { exits: solve_exits(meters), meters }
+  exits = solve_exits(meters)
+  if not is_balanced(exits, meters) { panic("the platforms' costs don't follow their readings") }
+  Exchange { exits, meters }
 }
 
 // Returns how much of a cost that was billed to `first` leaves by each platform.

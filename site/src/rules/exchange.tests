@@ -1,5 +1,6 @@
-import ./company { Owner }
+import ./company { Owner, Team }
 import ./helpers { meters_of }
+import ./model { final_moves, place }
 
 type FewUnits = Int where 0 <= it <= 5
 
@@ -21,31 +22,6 @@ test "a circle that no team uses keeps its costs inside it" {
   expect exchange.exit_weights(:kubernetes)[..2].sum() == parts_in_whole
 }
 
-// The slow model: every platform passes on what it holds, again and again. Returns the fraction
-// that each one has handed to teams.
-fn pass_round_and_round(meters: Meters, first: Platform) -> List<F64> {
-  var held = List.filled(5, 0.0), delivered = List.filled(5, 0.0)
-  held[Int(first)] = 1.0
-  for _ in 0..200_000 {
-    var next = List.filled(5, 0.0)
-    for platform, readings in meters {
-      total = readings.sum(it => it.units)
-      for reading in readings.filter(it => it.units > 0) {
-        part = held[Int(platform)] * F64(reading.units) / F64(total)
-        match reading.user {
-          :team(_) => delivered[Int(platform)] += part
-          :platform(user) => next[Int(user)] += part
-        }
-      }
-    }
-
-    held = next
-    if Platform.all.all(it => held[Int(it)] < 1e-9 or not reaches_team(meters, it)) { break }
-  }
-
-  delivered
-}
-
 fn reaches_team(meters: Meters, first: Platform) -> Bool {
   var reached: List<Platform> = [first], at = 0
   while at < reached.size {
@@ -60,21 +36,65 @@ fn reaches_team(meters: Meters, first: Platform) -> Bool {
   false
 }
 
+fn expect_same_as_model(
+  to_teams: [(Platform, FewUnits)],
+  between: [(Platform, Platform, Size)],
+  first: Platform,
+) {
+  // Each platform has a team of its own, so what that team gets is what left by the platform.
+  var rows = List<(Platform, Owner, Size)>()
+  for (platform, units) in to_teams { rows.push((platform, :team(Team.all[Int(platform)]), units)) }
+  for (platform, user, units) in between { rows.push((platform, :platform(user), units)) }
+  meters = meters_of(rows)
+  exchange = Exchange(meters)
+  weights = exchange.exit_weights(first)
+  expected = final_moves(meters)[Int(first)]
+
+  expect (weights.sum() - parts_in_whole).abs() <= 3
+  for (last, _) in to_teams.filter(it => it.1 > 0) {
+    expect (F64(weights[Int(last)]) / 1e9 - expected[place(:team(Team.all[Int(last)]))]).abs()
+      < 1e-7
+  }
+}
+
 test "agrees with passing costs round and round" (
   to_teams: List<(Platform, FewUnits)>,
   between: List<(Platform, Platform, FewUnits)>,
   first: Platform,
 ) {
-  var rows = List<(Platform, Owner, Size)>()
-  for (platform, units) in to_teams { rows.push((platform, :team(:search), units)) }
-  for (platform, user, units) in between { rows.push((platform, :platform(user), units)) }
-  meters = meters_of(rows)
-  exchange = Exchange(meters)
-  weights = exchange.exit_weights(first)
-  expected = pass_round_and_round(meters, first)
+  expect_same_as_model(to_teams, between.map(it => (it.0, it.1, Size(it.2))), first)
+}
 
-  expect (weights.sum() - parts_in_whole).abs() <= 3
-  for (last, _) in to_teams.filter(it => it.1 > 0) {
-    expect (F64(weights[Int(last)]) / 1e9 - expected[Int(last)]).abs() < 1e-7
+test "a circle that takes over 200,000 rounds to empty" {
+  expect_same_as_model(
+    [(:legacy_vpn, 1)],
+    [
+      (:kubernetes, :data_lake, 1),
+      (:data_lake, :data_lake, 2), (:data_lake, :kubernetes, 3), (:data_lake, :monitoring, 1),
+      (:monitoring, :kubernetes, 3), (:monitoring, :build_farm, 1),
+      (:build_farm, :data_lake, 8), (:build_farm, :kubernetes, 17), (:build_farm, :legacy_vpn, 1),
+      (:legacy_vpn, :monitoring, 5), (:legacy_vpn, :build_farm, 5),
+    ],
+    :build_farm,
+  )
+}
+
+type Shift = Int where 0 <= it <= 48
+
+test "the weights pass their check, however lopsided the readings" (
+  rows: List<(Platform, Platform?, Shift)>,
+) {
+  meters = meters_of(rows.map(((platform, user, shift)) => {
+    (platform, if user is some(it) { Owner.platform(it) } else { :team(:search) }, Size(1 << shift))
+  }))
+
+  exits = solve_exits(meters)
+  expect is_balanced(exits, meters)
+
+  // Nothing is left at a platform whose costs could still get to a team through other platforms.
+  for last, readings in meters {
+    if reaches_team(meters, last) and readings.all(it => it.user is :platform(_)) {
+      expect exits.all(weights => weights[Int(last)] == 0)
+    }
   }
 }

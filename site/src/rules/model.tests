@@ -11,7 +11,7 @@ import ./share { Share }
 const platform_count = Platform.all.size
 const place_count = platform_count + Team.all.size
 
-fn place(owner: Owner) -> Int {
+pub fn place(owner: Owner) -> Int {
   match owner {
     :platform(platform) => Int(platform)
     :team(team) => platform_count + Int(team)
@@ -34,7 +34,7 @@ fn passed_on(held: [F64], moves: [List<F64>]) -> List<F64> {
 }
 
 // Returns where each platform's money ends up, if it's passed on again and again.
-fn final_moves(meters: Meters) -> List<List<F64>> {
+pub fn final_moves(meters: Meters) -> List<List<F64>> {
   var moves = Platform.all.map(platform => {
     var used = List.filled(place_count, 0.0)
     for reading in (meters.get(platform) else []) {
