@@ -1,13 +1,14 @@
 // Divides one charge among those who pay for it.
+import ./balance { is_square }
 import ./bill {
   Charge, Meters, Origin, Portion, Reading, divides_plan, paid_hours, total_usage, usage,
 }
 import ./company { Owner, Platform, Team }
 import ./exchange { Exchange }
 import ./fairness {
-  Passage, may_be_billed, cents_billed_to, follows_plan, follows_readings, is_billed_to,
-  pays_for_draws, spares_no_user, cents_in, cents_inherited, follows_usage, is_in, is_near,
-  pays_by_usage, reaches, roundings, units_used, units_used_by_teams,
+  Passage, may_be_billed, cents_billed_to, follows_exits, leaves_by_weight, follows_plan,
+  follows_readings, is_billed_to, pays_for_draws, spares_no_user, cents_in, cents_inherited,
+  follows_usage, is_in, is_near, pays_by_usage, reaches, roundings, units_used, units_used_by_teams,
 }
 import ./money { is_in_proportion, split }
 import ./share { Route, Share }
@@ -30,6 +31,7 @@ pub fn allocate(charge: Charge, exchange: Exchange) -> List<Share> {
   }
 
   claim follows_usage(result, exchange.meters, roundings(charge))
+  claim follows_exits(result, exchange.exits, roundings(charge))
   claim follows_plan(result, charge)
   claim every share in result {
     may_be_billed(share, charge)
@@ -43,9 +45,11 @@ pub fn allocate(charge: Charge, exchange: Exchange) -> List<Share> {
     invariant come_from(shares, portions[..at])
     invariant every share in shares { may_be_billed(share, charge) }
     invariant follows_usage(shares, exchange.meters, at)
+      and follows_exits(shares, exchange.exits, at)
 
     more = deliver(charge.origin, portion, exchange)
     proof usage_slack_adds_up(shares, more, exchange.meters, at)
+    proof exit_slack_adds_up(shares, more, exchange.exits, at)
     proof portion_is_added(shares, more, portions, at)
     shares.append(more)
   }
@@ -60,7 +64,7 @@ fn deliver(origin: Origin, portion: Portion, exchange: Exchange) -> List<Share> 
     share.origin == origin and is_measured(share.route, exchange.meters)
   }
 
-  claim follows_usage(result, exchange.meters, 1)
+  claim follows_usage(result, exchange.meters, 1) and follows_exits(result, exchange.exits, 1)
   claim every share in result {
     is_billed_to(share, portion.owner, portion.is_unused)
       and spares_no_user(share.route, exchange.meters)
@@ -86,7 +90,7 @@ fn pass_along(whole: Share, first: Platform, exchange: Exchange) -> List<Share> 
     share.origin == whole.origin and is_measured(share.route, exchange.meters)
   }
 
-  claim follows_usage(result, exchange.meters, 1)
+  claim follows_usage(result, exchange.meters, 1) and follows_exits(result, exchange.exits, 1)
   claim every share in result {
     is_billed_to(share, :platform(first), whole.is_unused)
       and spares_no_user(share.route, exchange.meters)
@@ -94,11 +98,18 @@ fn pass_along(whole: Share, first: Platform, exchange: Exchange) -> List<Share> 
   }
 
   if total_usage(exchange.meters, first) == 0 {
+    proof unmetered_platform_keeps_all(exchange, first)
     return [Share { ..whole, route: :shared(first, first, none) }]
   }
 
   var shares = List<Share>()
-  for at, cents in split(whole.cents, exchange.exit_weights(first)) {
+  parts = split(whole.cents, exchange.exit_weights(first))
+  for at, cents in parts {
+    invariant every last: Platform {
+      cents_in(shares, Passage { first, last, is_unused: whole.is_unused })
+        == if Int(last) < at { parts[Int(last)] } else { 0 }
+    }
+
     invariant follows_usage(shares, exchange.meters, 1)
     invariant every share in shares { share.route is :shared(_, last, _) and Int(last) < at }
 
@@ -106,9 +117,12 @@ fn pass_along(whole: Share, first: Platform, exchange: Exchange) -> List<Share> 
     more = hand_to_teams(Share { ..whole, cents }, first, Platform.all[at], exchange.meters)
     spec passage = Passage { first, last: Platform.all[at], is_unused: whole.is_unused }
     proof new_passage_adds_no_slack(shares, more, exchange.meters, passage)
+    proof passages_add_up(shares, more)
+    proof one_passage_only(more, passage)
     shares.append(more)
   }
 
+  proof one_platform_follows_exits(shares, exchange.exits, first, whole.is_unused)
   shares
 }
 

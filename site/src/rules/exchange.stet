@@ -15,7 +15,7 @@ type Outflow { onward: List<F64>, leaving: List<F64> }
   claim @onward.size == Platform.all.size and @leaving.size == Platform.all.size
 
 // One day's meters, and what follows from them.
-pub type Exchange { pub readonly meters: Meters, exits: List<List<Size>> }
+pub type Exchange { pub readonly meters: Meters, pub readonly exits: List<List<Size>> }
   claim exits_are_in_reach(@exits, @meters) and is_reciprocal(@exits, @meters)
 
 // A cost leaves only by a platform that a chain of readings leads to.

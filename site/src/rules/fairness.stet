@@ -1,6 +1,7 @@
 // What it means for a charge to be divided fairly. The allocation is proved to do so. This reads
 // the meters and the plans for itself, so that a slip in the code can't also change what's asked of
 // it.
+import ./balance { is_square }
 import ./bill { Charge, Coverage, Meters, idle_hours, paid_hours }
 import ./company { Owner, Platform, Team }
 import ./share { Route, Share }
@@ -139,4 +140,24 @@ pub spec fn reaches(meters: Meters, first: Platform, last: Platform) -> Bool {
 pub spec fn follows_readings(route: Route, meters: Meters) -> Bool {
   :shared(first, last, _) = route else return true
   reaches(meters, first, last)
+}
+
+// A platform's cost leaves by each platform in proportion to the day's exit weights.
+pub spec fn follows_exits(shares: [Share], exits: [List<Size>], slack: Int) -> Bool {
+  opaque
+
+  is_square(exits) and every passage: Passage { leaves_by_weight(shares, exits, passage, slack) }
+}
+
+pub spec fn leaves_by_weight(
+  shares: [Share],
+  exits: [List<Size>],
+  passage: Passage,
+  slack: Int,
+) -> Bool {
+  require is_square(exits)
+
+  weights = exits[Int(passage.first)]
+  billed = cents_billed_to(shares, :platform(passage.first), passage.is_unused)
+  is_near(cents_in(shares, passage), billed, weights[Int(passage.last)], weights.sum(), slack)
 }

@@ -2,11 +2,12 @@
 import ./allocation { allocate, is_measured }
 import ./bill { Bill, Charge }
 import ./breakdown { Breakdown }
-import ./calendar { Period, day_count }
+import ./calendar { Day, Period, day_count }
 import ./company { Team }
 import ./exchange { Exchange }
 import ./fairness {
-  follows_plan, follows_readings, follows_usage, may_be_billed, roundings, spares_no_user,
+  follows_exits, follows_plan, follows_readings, follows_usage, may_be_billed, roundings,
+  spares_no_user,
 }
 import ./filter { Dimension, Facet, Filter, Payer }
 import ./share { Kind, Share }
@@ -18,7 +19,13 @@ pub type Entry { pub readonly charge: Charge, pub readonly shares: List<Share> }
   }
   claim follows_plan(@shares, @charge)
 
-pub type Ledger { pub readonly bill: Bill, pub readonly entries: List<Entry> }
+pub type Ledger {
+  pub readonly bill: Bill,
+  pub readonly entries: List<Entry>,
+  pub readonly exchanges: List<Exchange>,
+}
+  claim @exchanges.size == day_count
+  claim every day: Day { identical(@exchanges[day].meters, @bill.meters_on(day)) }
   claim identical(@entries.map(entry => entry.charge), @bill.charges)
   claim every entry in @entries {
     every share in entry.shares {
@@ -30,6 +37,11 @@ pub type Ledger { pub readonly bill: Bill, pub readonly entries: List<Entry> }
   }
   claim every entry in @entries {
     follows_usage(entry.shares, @bill.meters_on(entry.charge.origin.day), roundings(entry.charge))
+      and follows_exits(
+        entry.shares,
+        @exchanges[entry.charge.origin.day].exits,
+        roundings(entry.charge),
+      )
   }
 
 pub fn Ledger.new(take bill: Bill) -> Ledger {
@@ -41,7 +53,7 @@ pub fn Ledger.new(take bill: Bill) -> Ledger {
     shares: allocate(charge, exchanges[charge.origin.day]),
   })
 
-  Ledger { bill, entries }
+  Ledger { bill, entries, exchanges }
 }
 
 // The plain meaning of a total, which the claims are stated in.

@@ -149,3 +149,50 @@ proof fn portions_follow_plan(shares: [Share], portions: [Portion], charge: Char
     prove cents_held(portions, charge.owner, true) == portions[plan.draws.size].cents
   }
 }
+
+proof fn one_platform_follows_exits(
+  shares: [Share],
+  exits: [List<Size>],
+  first: Platform,
+  is_unused: Bool,
+) {
+  require is_square(exits),
+    every share in shares { is_billed_to(share, :platform(first), is_unused) }
+  require every last: Platform {
+    is_near(
+      cents_in(shares, Passage { first, last, is_unused }),
+      shares.sum(share => share.cents),
+      exits[Int(first)][Int(last)],
+      exits[Int(first)].sum(),
+      1,
+    )
+  }
+
+  claim follows_exits(shares, exits, 1)
+
+  prove every passage: Passage { leaves_by_weight(shares, exits, passage, 1) } by {
+    one_owner_only(
+      shares,
+      Portion { owner: :platform(first), cents: 0, is_unused },
+      :platform(passage.first),
+      passage.is_unused,
+    )
+    if passage.first != first or passage.is_unused != is_unused { nothing_in(shares, passage) }
+  }
+}
+
+proof fn exit_slack_adds_up(shares: [Share], more: [Share], exits: [List<Size>], slack: Int) {
+  require follows_exits(shares, exits, slack), follows_exits(more, exits, 1)
+  claim follows_exits(shares + more, exits, slack + 1)
+
+  passages_add_up(shares, more)
+}
+
+proof fn unmetered_platform_keeps_all(exchange: Exchange, first: Platform) {
+  require total_usage(exchange.meters, first) == 0
+  claim every last: Platform {
+    exchange.exits[Int(first)][Int(last)] == if last == first { 1_000_000_000 } else { 0 }
+  }
+
+  claim exchange.exits[Int(first)].sum() == 1_000_000_000
+}
