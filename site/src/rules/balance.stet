@@ -32,13 +32,23 @@ pub spec fn keeps_equation(
 
   staying = if first == last { 1_000_000_000 } else { 0 }
   total = readings.sum(reading => reading.units)
-  by_users = readings.sum(reading => match reading.user {
-    :team(_) => reading.units * staying
-    :platform(user) => reading.units * exits[Int(user)][Int(last)]
-  })
-
+  by_users = weight_by_users(exits, readings, first, last)
   weight = exits[Int(first)][Int(last)]
   if total == 0 { weight == staying } else { (weight * total - by_users).abs() <= 2 * total }
+}
+
+pub spec fn weight_by_users(
+  exits: [List<Size>],
+  readings: [Reading],
+  first: Platform,
+  last: Platform,
+) -> Int {
+  require is_square(exits)
+
+  readings.sum(reading => match reading.user {
+    :team(_) => if first == last { reading.units * 1_000_000_000 } else { 0 }
+    :platform(user) => reading.units * exits[Int(user)][Int(last)]
+  })
 }
 
 pub fn is_balanced(exits: [List<Size>], meters: Meters) -> Bool {

@@ -1,11 +1,18 @@
 // The specification's rules, for any bill at all.
-import ./bill { Meters }
+import ./balance { is_square, keeps_equation, weight_by_users }
+import ./exchange { Exchange }
+import ./bill { Meters, Reading }
 import ./calendar { Period }
 import ./company { Platform, Team }
-import ./fairness { is_closed, reaches, serves, units_used_by_teams }
+import ./fairness {
+  Passage, cents_billed_to, cents_in, cents_inherited, is_in, is_near, leaves_by_weight,
+  pays_by_usage, units_used, is_closed, reaches, serves, units_used_by_teams,
+}
 import ./filter { Facet, Filter, Payer }
 import ./ledger { Entry, Ledger, Subtotal, cents_where, matching_cents, matching_cents_of_kind }
 import ./share { Share }
+
+part proofs/guarantees
 
 pub proof fn teams_and_unassigned_equal_the_bill(books: Ledger, period: Period) {
   spec sums = books.reconcile(period)
@@ -88,6 +95,71 @@ pub proof fn a_cost_with_measured_users_is_assigned(books: Ledger, at: Int, plat
   }
 }
 
+// If a platform serves only teams, each of them pays its part of the usage, to within a cent.
+pub proof fn a_team_pays_for_what_it_used(books: Ledger, at: Int, platform: Platform, team: Team) {
+  require 0 <= at < books.entries.size
+
+  spec entry = books.entries[at]
+  spec meters = books.bill.meters_on(entry.charge.origin.day)
+
+  require entry.charge.owner == :platform(platform), entry.charge.coverage is none
+  require every user: Platform { not serves(meters, platform, user) }
+
+  spec paid = matching_cents(entry.shares, only(:team(team)))
+  spec used = units_used(meters, platform, :team(team))
+  claim is_near(paid, entry.charge.cents, used, units_used_by_teams(meters, platform), 1)
+
+  spec passage = Passage { first: platform, last: platform, is_unused: false }
+  prove is_closed(Platform.all.filter(it => it == platform), meters)
+  prove every share in entry.shares { is_in(share, passage) }
+  prove cents_in(entry.shares, passage) == entry.charge.cents
+  prove paid == cents_inherited(entry.shares, passage, team)
+  prove pays_by_usage(entry.shares, meters, passage, team, 1)
+}
+
+// What an unmetered platform used of another is never spread over the teams. At least that part is
+// unassigned, but for two cents of rounding, and another for each $2,000,000.
+pub proof fn an_unmetered_users_part_stays_unassigned(
+  books: Ledger,
+  at: Int,
+  platform: Platform,
+  unmetered: Platform,
+) {
+  require 0 <= at < books.entries.size
+
+  spec entry = books.entries[at]
+  spec meters = books.bill.meters_on(entry.charge.origin.day)
+
+  require entry.charge.owner == :platform(platform), entry.charge.coverage is none
+  require recorded_nothing(meters, unmetered)
+
+  spec unassigned = matching_cents(entry.shares, only(:nobody))
+  spec used = units_used(meters, platform, :platform(unmetered))
+  spec total = all_units(meters, platform)
+  claim (unassigned + 2 + entry.charge.cents / 2_000_000_00) * total >= entry.charge.cents * used
+
+  spec passage = Passage { first: platform, last: unmetered, is_unused: false }
+  spec exchange = books.exchanges[entry.charge.origin.day]
+  spec weights = exchange.exits[Int(platform)]
+  prove every share in entry.shares {
+    if is_in(share, passage) { only(:nobody).matches(share) }
+  }
+
+  prove cents_in(entry.shares, passage) <= unassigned
+  prove cents_billed_to(entry.shares, :platform(platform), false) == entry.charge.cents
+  prove leaves_by_weight(entry.shares, exchange.exits, passage, 1)
+  unmetered_user_has_its_weight(exchange, platform, unmetered)
+  roundings_are_small(
+    unassigned,
+    cents_in(entry.shares, passage),
+    entry.charge.cents,
+    weights[Int(unmetered)],
+    weights.sum(),
+    used,
+    total,
+  )
+}
+
 // Nobody else pays any of it, and none of it is unassigned.
 pub proof fn a_tagged_charge_goes_to_its_team(entry: Entry, team: Team) {
   require entry.charge.owner == :team(team), entry.charge.coverage is none
@@ -105,25 +177,9 @@ spec fn recorded_nothing(meters: Meters, platform: Platform) -> Bool {
   readings.all(reading => reading.units == 0)
 }
 
+spec fn all_units(meters: Meters, platform: Platform) -> Int {
+  readings = meters.get(platform) else return 0
+  readings.sum(reading => reading.units)
+}
+
 spec fn only(payer: Payer) -> Filter { Filter.only(:payer(payer)) }
-
-proof fn each_share_has_one_payer(shares: [Share]) {
-  claim Team.all.sum(team => matching_cents(shares, only(:team(team))))
-      + matching_cents(shares, only(:nobody))
-    == shares.sum(share => share.cents)
-
-  if shares.size > 0 { each_share_has_one_payer(shares[1..]) }
-}
-
-proof fn each_entry_is_paid_in_full(entries: [Entry], period: Period) {
-  claim Team.all.sum(team => cents_where(entries, period, only(:team(team))))
-      + cents_where(entries, period, only(:nobody))
-    == entries
-      .map(entry => entry.charge)
-      .sum(charge => if period.has(charge.origin.day) { charge.cents } else { 0 })
-
-  if entries.size > 0 {
-    each_share_has_one_payer(entries[0].shares)
-    each_entry_is_paid_in_full(entries[1..], period)
-  }
-}

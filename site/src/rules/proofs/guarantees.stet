@@ -1,0 +1,75 @@
+part of guarantees
+
+proof fn each_share_has_one_payer(shares: [Share]) {
+  claim Team.all.sum(team => matching_cents(shares, only(:team(team))))
+      + matching_cents(shares, only(:nobody))
+    == shares.sum(share => share.cents)
+
+  if shares.size > 0 { each_share_has_one_payer(shares[1..]) }
+}
+
+proof fn each_entry_is_paid_in_full(entries: [Entry], period: Period) {
+  claim Team.all.sum(team => cents_where(entries, period, only(:team(team))))
+      + cents_where(entries, period, only(:nobody))
+    == entries
+      .map(entry => entry.charge)
+      .sum(charge => if period.has(charge.origin.day) { charge.cents } else { 0 })
+
+  if entries.size > 0 {
+    each_share_has_one_payer(entries[0].shares)
+    each_entry_is_paid_in_full(entries[1..], period)
+  }
+}
+
+proof fn unmetered_user_has_its_weight(
+  exchange: Exchange,
+  platform: Platform,
+  unmetered: Platform,
+) {
+  require recorded_nothing(exchange.meters, unmetered)
+
+  spec weights = exchange.exits[Int(platform)]
+  spec used = units_used(exchange.meters, platform, :platform(unmetered))
+  spec total = all_units(exchange.meters, platform)
+  claim 0 <= used <= total and 0 < weights.sum() <= 1_000_000_003
+  claim (weights[Int(unmetered)] + 2) * total >= used * 1_000_000_000
+
+  spec readings = exchange.meters.get(platform) else []
+  prove keeps_equation(exchange.exits, exchange.meters.get(unmetered) else [], unmetered, unmetered)
+  prove exchange.exits[Int(unmetered)][Int(unmetered)] == 1_000_000_000
+  prove keeps_equation(exchange.exits, readings, platform, unmetered)
+  one_user_is_part_of_all(exchange.exits, readings, platform, unmetered)
+}
+
+proof fn one_user_is_part_of_all(
+  exits: [List<Size>],
+  readings: [Reading],
+  first: Platform,
+  last: Platform,
+) {
+  require is_square(exits), exits[Int(last)][Int(last)] == 1_000_000_000
+  claim weight_by_users(exits, readings, first, last)
+    >= 1_000_000_000 * readings.sum(it => if it.user == :platform(last) { it.units } else { 0 })
+
+  if readings.size > 0 { one_user_is_part_of_all(exits, readings[1..], first, last) }
+}
+
+proof fn roundings_are_small(
+  unassigned: Int,
+  stopped: Int,
+  amount: Int,
+  weight: Int,
+  whole: Int,
+  used: Int,
+  total: Int,
+) {
+  require 0 <= stopped <= unassigned, 0 <= amount, 0 <= used <= total, 0 < whole <= 1_000_000_003
+  require is_near(stopped, amount, weight, whole, 1), (weight + 2) * total >= used * 1_000_000_000
+  claim (unassigned + 2 + amount / 2_000_000_00) * total >= amount * used
+
+  prove (unassigned + 1) * 1_000_000_003 >= amount * weight
+  prove (unassigned + 2 + amount / 2_000_000_00) * 1_000_000_003 >= amount * (weight + 5)
+  prove (unassigned + 2 + amount / 2_000_000_00) * 1_000_000_003 * total
+    >= amount * (weight + 5) * total
+  prove amount * ((weight + 5) * total) >= amount * (used * 1_000_000_003)
+}
