@@ -68,7 +68,21 @@ pub fn Facet.label(self) -> Str {
   }
 }
 
-pub fn Facet.matches(self, share: Share) -> Bool { @dimension().facet_of(share) == self }
+pub fn Facet.matches(self, share: Share) -> Bool {
+  // The ledger's claims call this too, so they wouldn't notice a mistake in it.
+  claim result == match self {
+    :service(service) => share.origin.service == service
+    :payer(:team(team)) => share.route.team() == team
+    :payer(:nobody) => share.route.team() is none
+    :kind(kind) => share.kind() == kind
+    :intake(:direct) | :outlet(:direct) => share.route is :direct(_)
+    :intake(:untagged) | :outlet(:untagged) => share.route is :untagged
+    :intake(:platform(platform)) => share.route is :shared(first, _, _) and first == platform
+    :outlet(:platform(platform)) => share.route is :shared(_, last, _) and last == platform
+  }
+
+  @dimension().facet_of(share) == self
+}
 
 pub data Filter { facets: List<Facet> = [] }
 
@@ -86,6 +100,11 @@ pub fn Filter.without(self, dimension: Dimension) -> Filter {
 
 // The facet takes the place of any other in its dimension.
 pub fn Filter.choosing(self, facet: Facet) -> Filter {
+  claim every other: Facet {
+    result.facets.has(other)
+      == (other == facet or (@facets.has(other) and other.dimension() != facet.dimension()))
+  }
+
   Filter { facets: @without(facet.dimension()).facets + [facet] }
 }
 

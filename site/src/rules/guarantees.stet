@@ -16,7 +16,8 @@ part proofs/guarantees
 
 pub proof fn teams_and_unassigned_equal_the_bill(books: Ledger, period: Period) {
   spec sums = books.reconcile(period)
-  claim sums.teams + sums.unassigned == sums.billed
+  claim sums.teams + sums.unassigned == sums.billed and sums.billed == books.bill.total(period)
+  claim sums.unassigned == cents_where(books.entries, period, only(:nobody))
 
   each_entry_is_paid_in_full(books.entries, period)
 }
