@@ -4,7 +4,7 @@ import ./bill { Charge }
 import ./breakdown { Breakdown }
 import ./calendar { Period, date_of }
 import ./filter { Dimension, Filter }
-import ./ledger { Entry, Ledger }
+import ./ledger { Entry, Ledger, cents_where, matching_cents }
 import ./share { Route, Share }
 
 type Usd = Decimal(2)
@@ -13,9 +13,19 @@ type Usd = Decimal(2)
 // earliest, which has the item's name, service and owner.
 pub data LineItem { first: Charge, billed: Int = 0, part: Breakdown = Breakdown {} }
 
+spec fn listed_cents(item: LineItem) -> Int {
+  item.part.direct + item.part.inherited + item.part.unused + item.part.unassigned
+}
+
 pub fn line_items(books: Ledger, period: Period, filters: Filter) -> List<LineItem> {
+  claim result.sum(listed_cents) == cents_where(books.entries, period, filters)
+
   var items = Map<Text, LineItem>()
-  for entry in books.entries {
+  for done, entry in books.entries {
+    invariant items.values().sum(listed_cents)
+      == cents_where(books.entries[..done], period, filters)
+    invariant every _, item in items { listed_cents(item) >= 0 }
+
     if not period.has(entry.charge.origin.day) { continue }
     edit item = items.get_or_insert(entry.charge.origin.item, LineItem { first: entry.charge })
     item.billed += entry.charge.cents
@@ -33,10 +43,29 @@ pub fn entries_for(books: Ledger, item: Str, period: Period) -> List<Entry> {
 // filter, with all of its days added together.
 pub data Trace { billed: Int, shares: List<Share>, elsewhere: Int }
 
+spec fn traced_cents(by_route: Map<(Route, Bool), Share>) -> Int {
+  by_route.values().sum(part => part.cents)
+}
+
 pub fn trace_entries(entries: [Entry], filters: Filter) -> Trace {
+  claim result.shares.sum(part => part.cents)
+    == entries.sum(entry => matching_cents(entry.shares, filters))
+  claim result.shares.sum(part => part.cents) + result.elsewhere == result.billed
+  claim result.billed == entries.sum(entry => entry.charge.cents)
+
   var by_route = Map<(Route, Bool), Share>(), elsewhere = 0
-  for entry in entries {
-    for part in entry.shares {
+  for done, entry in entries {
+    invariant traced_cents(by_route)
+      == entries[..done].sum(it => matching_cents(it.shares, filters))
+    invariant traced_cents(by_route) + elsewhere == entries[..done].sum(it => it.charge.cents)
+
+    spec traced = traced_cents(by_route)
+    spec counted = traced + elsewhere
+    for at, part in entry.shares {
+      invariant traced_cents(by_route) == traced + matching_cents(entry.shares[..at], filters)
+      invariant traced_cents(by_route) + elsewhere
+        == counted + entry.shares[..at].sum(it => it.cents)
+
       if filters.matches(part) {
         by_route.get_or_insert((part.route, part.is_unused), Share {
           ..part,
