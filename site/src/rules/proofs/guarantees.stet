@@ -5,7 +5,25 @@ proof fn each_share_has_one_payer(shares: [Share]) {
       + matching_cents(shares, only(:nobody))
     == shares.sum(share => share.cents)
 
-  if shares.size > 0 { each_share_has_one_payer(shares[1..]) }
+  // Going from filters to routes first keeps the search short.
+  prove every team: Team {
+    matching_cents(shares, only(:team(team))) == cents_paid_by(shares, team)
+  }
+
+  prove matching_cents(shares, only(:nobody)) == cents_paid_by(shares, none)
+
+  each_route_has_one_payer(shares)
+}
+
+spec fn cents_paid_by(shares: [Share], payer: Team?) -> Int {
+  shares.sum(share => if share.route.team() == payer { share.cents } else { 0 })
+}
+
+proof fn each_route_has_one_payer(shares: [Share]) {
+  claim Team.all.sum(team => cents_paid_by(shares, team)) + cents_paid_by(shares, none)
+    == shares.sum(share => share.cents)
+
+  if shares.size > 0 { each_route_has_one_payer(shares[1..]) }
 }
 
 proof fn each_entry_is_paid_in_full(entries: [Entry], period: Period) {
