@@ -1,5 +1,5 @@
 // Divides one charge among those who pay for it.
-import ./balance { is_square }
+import ./balance { is_square, keeps_equation }
 import ./bill {
   Charge, Meters, Origin, Portion, Reading, divides_plan, paid_hours, total_usage, usage,
 }
@@ -10,7 +10,7 @@ import ./fairness {
   follows_readings, is_billed_to, pays_for_draws, spares_no_user, cents_in, cents_inherited,
   follows_usage, is_in, is_near, pays_by_usage, reaches, roundings, units_used, units_used_by_teams,
 }
-import ./money { is_in_proportion, split }
+import ./money { Cents, is_in_proportion, split }
 import ./share { Route, Share }
 
 part proofs/allocation
@@ -98,7 +98,7 @@ fn pass_along(whole: Share, first: Platform, exchange: Exchange) -> List<Share> 
   }
 
   if total_usage(exchange.meters, first) == 0 {
-    proof unmetered_platform_keeps_all(exchange, first)
+    proof unmetered_platform_keeps_all(whole, first, exchange)
     return [Share { ..whole, route: :shared(first, first, none) }]
   }
 
@@ -122,7 +122,7 @@ fn pass_along(whole: Share, first: Platform, exchange: Exchange) -> List<Share> 
     shares.append(more)
   }
 
-  proof one_platform_follows_exits(shares, exchange.exits, first, whole.is_unused)
+  proof one_platform_follows_exits(shares, exchange.exits, first, whole.is_unused, parts)
   shares
 }
 

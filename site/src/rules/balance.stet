@@ -77,7 +77,10 @@ fn is_exit_balanced(
   if total == 0 { return weight == staying }
 
   var by_users: i128 = 0
-  for reading in readings {
+  for at, reading in readings {
+    // The prover can find this, but only by a long search.
+    invariant by_users == weight_by_users(exits, readings[..at], first, last)
+
     onward = if reading.user is :platform(user) { exits[Int(user)][Int(last)] } else { staying }
     if onward > 0 { by_users += i128(reading.units) * onward }
   }

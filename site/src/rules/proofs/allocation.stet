@@ -155,17 +155,17 @@ proof fn one_platform_follows_exits(
   exits: [List<Size>],
   first: Platform,
   is_unused: Bool,
+  parts: [Cents],
 ) {
-  require is_square(exits),
-    every share in shares { is_billed_to(share, :platform(first), is_unused) }
+  require is_square(exits), parts.size == Platform.all.size
+
+  spec weights = exits[Int(first)]
+  spec amount = shares.sum(share => share.cents)
+
+  require every at, part in parts { is_in_proportion(part, amount, weights[at], weights.sum()) }
+  require every share in shares { is_billed_to(share, :platform(first), is_unused) }
   require every last: Platform {
-    is_near(
-      cents_in(shares, Passage { first, last, is_unused }),
-      shares.sum(share => share.cents),
-      exits[Int(first)][Int(last)],
-      exits[Int(first)].sum(),
-      1,
-    )
+    cents_in(shares, Passage { first, last, is_unused }) == parts[Int(last)]
   }
 
   claim follows_exits(shares, exits, 1)
@@ -177,7 +177,16 @@ proof fn one_platform_follows_exits(
       :platform(passage.first),
       passage.is_unused,
     )
-    if passage.first != first or passage.is_unused != is_unused { nothing_in(shares, passage) }
+    if passage.first != first or passage.is_unused != is_unused {
+      nothing_in(shares, passage)
+    } else {
+      prove is_in_proportion(
+        parts[Int(passage.last)],
+        amount,
+        weights[Int(passage.last)],
+        weights.sum(),
+      )
+    }
   }
 }
 
@@ -188,11 +197,24 @@ proof fn exit_slack_adds_up(shares: [Share], more: [Share], exits: [List<Size>],
   passages_add_up(shares, more)
 }
 
-proof fn unmetered_platform_keeps_all(exchange: Exchange, first: Platform) {
+proof fn unmetered_platform_keeps_all(whole: Share, first: Platform, exchange: Exchange) {
   require total_usage(exchange.meters, first) == 0
-  claim every last: Platform {
+
+  spec kept = [Share { ..whole, route: :shared(first, first, none) }]
+  claim follows_usage(kept, exchange.meters, 1) and follows_exits(kept, exchange.exits, 1)
+
+  // With no readings, its equations put all of its weight on itself.
+  prove every last: Platform {
     exchange.exits[Int(first)][Int(last)] == if last == first { 1_000_000_000 } else { 0 }
+  } by {
+    prove keeps_equation(exchange.exits, exchange.meters.get(first) else [], first, last)
   }
 
-  claim exchange.exits[Int(first)].sum() == 1_000_000_000
+  prove exchange.exits[Int(first)].sum() == 1_000_000_000 by { cases first }
+  prove units_used_by_teams(exchange.meters, first) == 0
+  one_passage_follows_usage(kept, exchange.meters, Passage {
+    first,
+    last: first,
+    is_unused: whole.is_unused,
+  })
 }

@@ -36,7 +36,24 @@ proof fn each_entry_is_paid_in_full(entries: [Entry], period: Period) {
   if entries.size > 0 {
     each_share_has_one_payer(entries[0].shares)
     each_entry_is_paid_in_full(entries[1..], period)
+
+    // Without these two steps, the search is long and can fail.
+    prove every team: Team { splits_at_first(entries, period, only(:team(team))) } by {
+      first_entry_and_the_rest(entries, period, only(:team(team)))
+    }
+
+    first_entry_and_the_rest(entries, period, only(:nobody))
   }
+}
+
+spec fn splits_at_first(entries: [Entry], period: Period, filter: Filter) -> Bool {
+  first = entries.first() else return true
+  own = if period.has(first.charge.origin.day) { matching_cents(first.shares, filter) } else { 0 }
+  cents_where(entries, period, filter) == own + cents_where(entries[1..], period, filter)
+}
+
+proof fn first_entry_and_the_rest(entries: [Entry], period: Period, filter: Filter) {
+  claim splits_at_first(entries, period, filter)
 }
 
 proof fn unmetered_user_has_its_weight(
