@@ -1,16 +1,13 @@
 // Divides one charge among those who pay for it.
-import ./balance { is_square, keeps_equation }
-import ./bill {
-  Charge, Meters, Origin, Portion, Reading, divides_plan, paid_hours, total_usage, usage,
-}
-import ./company { Owner, Platform, Team }
+import ./bill { Charge, Meters, Origin, Portion, total_usage, usage }
+import ./company { Platform, Team }
 import ./exchange { Exchange }
 import ./fairness {
-  Passage, may_be_billed, cents_billed_to, follows_exits, leaves_by_weight, follows_plan,
-  follows_readings, is_billed_to, pays_for_draws, spares_no_user, cents_in, cents_inherited,
-  follows_usage, is_in, is_near, pays_by_usage, reaches, roundings, units_used, units_used_by_teams,
+  Passage, cents_in, cents_inherited, follows_exits, follows_plan, follows_readings, follows_usage,
+  is_billed_to, is_in, may_be_billed, reaches, roundings, spares_no_user, units_used,
+  units_used_by_teams,
 }
-import ./money { Cents, is_in_proportion, split }
+import ./money { split }
 import ./share { Route, Share }
 
 part proofs/allocation
@@ -42,8 +39,7 @@ pub fn allocate(charge: Charge, exchange: Exchange) -> List<Share> {
   portions = charge.portions()
   var shares = List<Share>()
   for at, portion in portions {
-    invariant come_from(shares, portions[..at])
-    invariant every share in shares { may_be_billed(share, charge) }
+    // Each portion is rounded by itself, so each can put a share out by one more cent.
     invariant follows_usage(shares, exchange.meters, at)
       and follows_exits(shares, exchange.exits, at)
 

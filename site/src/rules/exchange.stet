@@ -51,17 +51,12 @@ fn solve_exits(meters: Meters) -> List<List<Size>> {
   proof chains_join(meters)
   var outflows = Platform.all.map(it => Outflow.measured(it, meters.get(it) else []))
   for at in 0..outflows.size {
-    invariant outflows.size == Platform.all.size
     invariant every from: Platform { stays_in_reach(outflows[Int(from)], from, meters) }
 
     bypass = (copy outflows[at]).without_return_to(at)
     outflows[at] = bypass
     prove stays_in_reach(bypass, Platform.all[at], meters)
-    for edit outflow in outflows {
-      invariant every from: Platform { stays_in_reach(outflows[Int(from)], from, meters) }
-
-      outflow.redirect(at, bypass)
-    }
+    for edit outflow in outflows { outflow.redirect(at, bypass) }
   }
 
   outflows.map(outflow => outflow.leaving.map(as_weight))

@@ -1,16 +1,13 @@
 // The specification's rules, for any bill at all.
-import ./balance { is_square, keeps_equation, weight_by_users }
-import ./exchange { Exchange }
-import ./bill { Meters, Reading }
+import ./bill { Meters }
 import ./calendar { Period }
 import ./company { Platform, Team }
 import ./fairness {
-  Passage, cents_billed_to, cents_in, cents_inherited, is_in, is_near, leaves_by_weight,
-  pays_by_usage, units_used, is_closed, reaches, serves, units_used_by_teams,
+  Passage, cents_billed_to, cents_in, cents_inherited, is_closed, is_in, is_near, pays_by_usage,
+  reaches, serves, units_used, units_used_by_teams,
 }
-import ./filter { Facet, Filter, Payer }
+import ./filter { Filter, Payer }
 import ./ledger { Entry, Ledger, Subtotal, cents_where, matching_cents, matching_cents_of_kind }
-import ./share { Share }
 
 part proofs/guarantees
 
@@ -142,13 +139,8 @@ pub proof fn an_unmetered_users_part_stays_unassigned(
   spec passage = Passage { first: platform, last: unmetered, is_unused: false }
   spec exchange = books.exchanges[entry.charge.origin.day]
   spec weights = exchange.exits[Int(platform)]
-  prove every share in entry.shares {
-    if is_in(share, passage) { only(:nobody).matches(share) }
-  }
 
-  prove cents_in(entry.shares, passage) <= unassigned
   prove cents_billed_to(entry.shares, :platform(platform), false) == entry.charge.cents
-  prove leaves_by_weight(entry.shares, exchange.exits, passage, 1)
   unmetered_user_has_its_weight(exchange, platform, unmetered)
   roundings_are_small(
     unassigned,

@@ -1,5 +1,11 @@
 part of allocation
 
+import ../balance { is_square, keeps_equation }
+import ../bill { Reading, divides_plan, paid_hours }
+import ../company { Owner }
+import ../fairness { cents_billed_to, is_near, leaves_by_weight, pays_by_usage, pays_for_draws }
+import ../money { Cents, is_in_proportion }
+
 proof fn use_is_measured(meters: Meters, first: Platform, last: Platform, team: Team) {
   require total_usage(meters, first) > 0, units_used(meters, last, :team(team)) > 0
   claim is_measured(:shared(first, last, team), meters)
@@ -10,12 +16,6 @@ proof fn one_passage_only(shares: [Share], passage: Passage) {
   require every share in shares { is_in(share, passage) }
   claim cents_in(shares, passage) == shares.sum(share => share.cents)
   claim every other: Passage { other == passage or has_nothing_in(shares, other) }
-
-  prove every other: Passage {
-    if other != passage { has_nothing_in(shares, other) }
-  } by {
-    nothing_in(shares, other)
-  }
 }
 
 spec fn has_nothing_in(shares: [Share], passage: Passage) -> Bool {
@@ -111,8 +111,6 @@ proof fn portion_is_added(shares: [Share], more: [Share], portions: [Portion], a
       cents_billed_to(shares + more, owner, is_unused)
         == cents_held(portions[..at + 1], owner, is_unused)
     }
-  } by {
-    one_owner_only(more, portions[at], owner, is_unused)
   }
 }
 
@@ -145,7 +143,6 @@ proof fn portions_follow_plan(shares: [Share], portions: [Portion], charge: Char
       draws_add_up(portions, plan.draws, charge.cents, paid_hours(plan), user)
     }
 
-    prove cents_held(portions[..plan.draws.size], charge.owner, true) == 0
     prove cents_held(portions, charge.owner, true) == portions[plan.draws.size].cents
   }
 }
@@ -177,24 +174,13 @@ proof fn one_platform_follows_exits(
       :platform(passage.first),
       passage.is_unused,
     )
-    if passage.first != first or passage.is_unused != is_unused {
-      nothing_in(shares, passage)
-    } else {
-      prove is_in_proportion(
-        parts[Int(passage.last)],
-        amount,
-        weights[Int(passage.last)],
-        weights.sum(),
-      )
-    }
+    if passage.first != first or passage.is_unused != is_unused { nothing_in(shares, passage) }
   }
 }
 
 proof fn exit_slack_adds_up(shares: [Share], more: [Share], exits: [List<Size>], slack: Int) {
   require follows_exits(shares, exits, slack), follows_exits(more, exits, 1)
   claim follows_exits(shares + more, exits, slack + 1)
-
-  passages_add_up(shares, more)
 }
 
 proof fn unmetered_platform_keeps_all(whole: Share, first: Platform, exchange: Exchange) {

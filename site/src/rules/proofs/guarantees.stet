@@ -1,5 +1,10 @@
 part of guarantees
 
+import ../balance { is_square, keeps_equation, weight_by_users }
+import ../bill { Reading }
+import ../exchange { Exchange }
+import ../share { Share }
+
 proof fn each_share_has_one_payer(shares: [Share]) {
   claim Team.all.sum(team => matching_cents(shares, only(:team(team))))
       + matching_cents(shares, only(:nobody))
@@ -38,9 +43,7 @@ proof fn each_entry_is_paid_in_full(entries: [Entry], period: Period) {
     each_entry_is_paid_in_full(entries[1..], period)
 
     // Without these two steps, the search is long and can fail.
-    prove every team: Team { splits_at_first(entries, period, only(:team(team))) } by {
-      first_entry_and_the_rest(entries, period, only(:team(team)))
-    }
+    prove every team: Team { splits_at_first(entries, period, only(:team(team))) }
 
     first_entry_and_the_rest(entries, period, only(:nobody))
   }
@@ -71,7 +74,6 @@ proof fn unmetered_user_has_its_weight(
 
   spec readings = exchange.meters.get(platform) else []
   prove keeps_equation(exchange.exits, exchange.meters.get(unmetered) else [], unmetered, unmetered)
-  prove exchange.exits[Int(unmetered)][Int(unmetered)] == 1_000_000_000
   prove keeps_equation(exchange.exits, readings, platform, unmetered)
   one_user_is_part_of_all(exchange.exits, readings, platform, unmetered)
 }
@@ -102,9 +104,6 @@ proof fn roundings_are_small(
   require is_near(stopped, amount, weight, whole, 1), (weight + 2) * total >= used * 1_000_000_000
   claim (unassigned + 2 + amount / 2_000_000_00) * total >= amount * used
 
-  prove (unassigned + 1) * 1_000_000_003 >= amount * weight
-  prove (unassigned + 2 + amount / 2_000_000_00) * 1_000_000_003 >= amount * (weight + 5)
   prove (unassigned + 2 + amount / 2_000_000_00) * 1_000_000_003 * total
     >= amount * (weight + 5) * total
-  prove amount * ((weight + 5) * total) >= amount * (used * 1_000_000_003)
 }
