@@ -339,3 +339,26 @@ test "the page charges each team what the ledger does, on readings of a real siz
     == Team.all.map(it => books.charged_to(:team(it), :month(5)))
   expect shown[Int(Team.analytics)] == "$41,060.32"
 }
+
+test "all of an invented bill's unassigned cost is listed, whichever team is chosen" {
+  set_time_limit(120s)
+  unassigned = Ledger(invent_bill(2)).charged_to(:nobody, :month(5))
+  tab = open_tab("/?bill=2")
+  for team in Team.all {
+    tab.click("Filter to {team.label}")
+    expect tab.texts(css(".unassigned b")).sum(it => cents_in(it)) == unassigned
+    expect tab.is_visible("No usage recorded on any day")
+  }
+}
+
+test "a tagged charge is traced to its team, and an untagged one to nobody" {
+  tab = open_tab("/?bill=round")
+  tab.click("Trace Orders database")
+  expect tab.texts(css(".route small")) == ["Tagged to Checkout"]
+  expect tab.texts(css(".trace-sums b")) == ["$6,200.00", "$0.00", "$6,200.00"]
+  tab.click("Close")
+  tab.click("Trace Forgotten disks")
+  expect tab.is_visible("Storage, tagged to no team or platform.")
+  expect tab.texts(css(".route small")) == ["There’s nobody to charge"]
+  expect tab.texts(css(".trace-sums b")) == ["$155.00", "$0.00", "$155.00"]
+}
