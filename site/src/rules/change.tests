@@ -1,3 +1,4 @@
+import ../samples/invented { invent_bill }
 import ../samples/round_numbers { round_numbers_bill }
 
 const search = Filter.only(:payer(:team(:search)))
@@ -30,4 +31,11 @@ test "an outage and idle hours are no reason for the whole bill to change" {
   found = explain(Ledger(round_numbers_bill()), :month(4), :month(5), Filter {})
   expect found.drivers.map(it => (it.cause.source, it.change))
     == [(:item("Search servers"), 31 * 50_00)]
+}
+
+// A thirtieth of April's $287,255.15 is $9,575.17.
+test "an extra day costs a day of the earlier month, however many charges there are" {
+  books = Ledger(invent_bill(1))
+  expect books.bill.total(:month(4)) == 287_255_15
+  expect explain(books, :month(4), :month(5), Filter {}).extra_days_cost == 9_575_17
 }
