@@ -3,6 +3,7 @@ import ./calendar { Period }
 import ./company { Platform }
 import ./filter { Filter }
 import ./ledger { Ledger, cents_where }
+import ./money { is_in_proportion }
 import ./share { Kind, Share }
 
 // A team knows an inherited cost by the platform that it came from, and any other by its own name.
@@ -32,6 +33,13 @@ pub fn Explanation.total(self) -> Int { @extra_days_cost + @drivers.sum(driver =
 pub fn explain(books: Ledger, earlier: Period, later: Period, filters: Filter) -> Explanation {
   claim result.total()
     == cents_where(books.entries, later, filters) - cents_where(books.entries, earlier, filters)
+  claim is_in_proportion(
+    result.extra_days_cost,
+    cents_where(books.entries, earlier, filters),
+    later.length() - earlier.length(),
+    earlier.length(),
+  )
+  claim every driver in result.drivers { is_change_of_rate(driver, earlier, later) }
 
   pairs = pair_up(
     books.totals_by(earlier, filters, it => cause_of(it, filters)),
@@ -48,6 +56,11 @@ pub fn explain(books: Ledger, earlier: Period, later: Period, filters: Filter) -
 
   drivers.sort_by(driver => -driver.change.abs())
   Explanation { extra_days_cost, drivers }
+}
+
+// Without its change, a cause would have cost the same each day as it did before.
+spec fn is_change_of_rate(driver: Driver, earlier: Period, later: Period) -> Bool {
+  is_in_proportion(driver.now - driver.change, driver.before, later.length(), earlier.length())
 }
 
 spec fn difference(pair: Driver) -> Int { pair.now - pair.before }
