@@ -3,7 +3,7 @@ import ./calendar { Period }
 import ./company { Platform }
 import ./filter { Filter }
 import ./ledger { Ledger, cents_where }
-import ./money { is_in_proportion }
+import ./money { is_in_proportion, scale }
 import ./share { Kind, Share }
 
 // A team knows an inherited cost by the platform that it came from, and any other by its own name.
@@ -45,13 +45,17 @@ pub fn explain(books: Ledger, earlier: Period, later: Period, filters: Filter) -
     books.totals_by(earlier, filters, it => cause_of(it, filters)),
     books.totals_by(later, filters, it => cause_of(it, filters)),
   )
-  var extra_days_cost = 0, drivers = List<Driver>()
-  for at, pair in pairs {
-    invariant extra_days_cost + drivers.sum(it => it.change) == pairs[..at].sum(difference)
 
-    expected = pair.before * later.length() / earlier.length()
-    extra_days_cost += expected - pair.before
-    if pair.now != expected { drivers.push(Driver { ..pair, change: pair.now - expected }) }
+  // This is what each cause would have cost at its earlier daily rate.
+  expected = scale(pairs.map(it => Size(it.before)), later.length(), earlier.length())
+  extra_days_cost = expected.sum() - pairs.sum(it => it.before)
+
+  var drivers = List<Driver>()
+  for at, pair in pairs {
+    invariant drivers.sum(it => it.change) == pairs[..at].sum(it => it.now) - expected[..at].sum()
+
+    change = pair.now - expected[at]
+    if change != 0 { drivers.push(Driver { ..pair, change }) }
   }
 
   drivers.sort_by(driver => -driver.change.abs())
@@ -63,22 +67,23 @@ spec fn is_change_of_rate(driver: Driver, earlier: Period, later: Period) -> Boo
   is_in_proportion(driver.now - driver.change, driver.before, later.length(), earlier.length())
 }
 
-spec fn difference(pair: Driver) -> Int { pair.now - pair.before }
-
 fn pair_up(before: Map<Cause, Int>, now: Map<Cause, Int>) -> List<Driver> {
-  claim result.sum(difference) == now.values().sum() - before.values().sum()
+  claim result.sum(it => it.before) == before.values().sum()
+  claim result.sum(it => it.now) == now.values().sum()
 
   var pairs = Map<Cause, Driver>()
   for cause, cents in before {
-    invariant pairs.values().sum(difference)
-      == _rest.entry_list().sum(it => it.value) - before.values().sum()
+    invariant pairs.values().sum(it => it.before) + _rest.entry_list().sum(it => it.value)
+      == before.values().sum()
+    invariant pairs.values().sum(it => it.now) == 0
 
     pairs.get_or_insert(cause, Driver { cause }).before += cents
   }
 
   for cause, cents in now {
-    invariant pairs.values().sum(difference) + _rest.entry_list().sum(it => it.value)
-      == now.values().sum() - before.values().sum()
+    invariant pairs.values().sum(it => it.before) == before.values().sum()
+    invariant pairs.values().sum(it => it.now) + _rest.entry_list().sum(it => it.value)
+      == now.values().sum()
 
     pairs.get_or_insert(cause, Driver { cause }).now += cents
   }

@@ -14,24 +14,31 @@ pub fn split(amount: Cents, weights: [Size]) -> List<Cents> {
   claim every i, part in result { is_in_proportion(part, amount, weights[i], weights.sum()) }
   claim every i, part in result { weights[i] > 0 or part == 0 }
 
-  whole: Int = weights.sum()
+  scale(weights, amount, weights.sum())
+}
+
+// Multiplies each value by `times / over`, and rounds so that their sum stays right too.
+pub fn scale(values: [Size], times: Int, over: Int) -> List<Cents> {
+  require times >= 0, over > 0
+  claim result.size == values.size and is_in_proportion(result.sum(), values.sum(), times, over)
+  claim every i, part in result { is_in_proportion(part, values[i], times, over) }
 
   // What's rounded off one part is carried to the next. Starting from half a cent rounds to the
   // nearest, where starting from nothing would always favor the first in the list.
-  var parts = List<Cents>(), carry = whole / 2
-  for at, weight in weights {
-    invariant 0 <= carry < whole and parts.size == at
-    invariant parts.sum() * whole + carry == amount * weights[..at].sum() + whole / 2
+  var parts = List<Cents>(), carry = over / 2
+  for at, value in values {
+    invariant 0 <= carry < over and parts.size == at
+    invariant parts.sum() * over + carry == times * values[..at].sum() + over / 2
 
     // 128 bits are slow in a browser, so they're kept for the products that may need them.
-    if max(amount, whole) <= 2_000_000_000 {
-      due = amount * weight + carry
-      parts.push(due / whole)
-      carry = due % whole
+    if max(value, max(times, over)) <= 2_000_000_000 {
+      due = times * value + carry
+      parts.push(due / over)
+      carry = due % over
     } else {
-      due = i128(amount) * weight + carry
-      parts.push(Int(due / whole))
-      carry = Int(due % whole)
+      due = i128(times) * value + carry
+      parts.push(Int(due / over))
+      carry = Int(due % over)
     }
   }
 
