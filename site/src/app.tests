@@ -146,6 +146,13 @@ test "a bill that fell, stood still or has no past says so" {
   expect tab.is_visible("The bill begins here, so there’s nothing earlier to compare with.")
 }
 
+// Analytics doesn't use Kubernetes itself, but the data lake does.
+test "a team is told of an outage that reached it through another platform" {
+  tab = open_tab("/?payer=analytics&period=week-24")
+  expect tab.texts(css(".reasons h2")) == ["Why it grew by $639.65"]
+  expect tab.has_text(css(".reasons"), "Kubernetes was unmetered for 4 days in the week of May 11.")
+}
+
 fn cents_in(text: Str) -> Int {
   digits = text.bytes.filter(it => it.is_digit()).utf8_lossy().to_int() else panic("no amount")
   if text.starts_with("−") { -digits } else { digits }
