@@ -153,6 +153,24 @@ test "a team is told of an outage that reached it through another platform" {
   expect tab.has_text(css(".reasons"), "Kubernetes was unmetered for 4 days in the week of May 11.")
 }
 
+// These weeks differ only by the outage, so it's the reason for any change between them.
+test "whatever an outage alone has changed, the page names the outage" {
+  set_time_limit(180s)
+  tab = open_tab("/?bill=round")
+  payer = each("", "checkout", "unassigned")
+  others: List<Text> = [
+    "", "service=compute", "intake=kubernetes", "outlet=kubernetes", "outlet=monitoring",
+    "kind=direct", "kind=inherited",
+  ]
+  for other in others {
+    for week in [23, 24] {
+      tab.visit("/?bill=round&period=week-{week}&payer={payer}&{other}")
+      expect tab.has_text(css(".reasons"), "unmetered for 2 days in the week of May 11")
+        != tab.is_visible("Nothing rose or fell.")
+    }
+  }
+}
+
 fn cents_in(text: Str) -> Int {
   digits = text.bytes.filter(it => it.is_digit()).utf8_lossy().to_int() else panic("no amount")
   if text.starts_with("−") { -digits } else { digits }
