@@ -90,3 +90,32 @@ fn pair_up(before: Map<Cause, Int>, now: Map<Cause, Int>) -> List<Driver> {
 
   pairs.values()
 }
+
+pub data Outage { platform: Platform, period: Period, days: Int }
+
+// Returns the outages that can have moved the matching costs between these periods. Platforms serve
+// each other, so that includes those of a platform that no matching share names.
+pub fn outages_behind(books: Ledger, periods: [Period], filters: Filter) -> List<Outage> {
+  // A meter decides only where a shared cost goes, once it has been billed.
+  if filters.facets.all(it => it is :service(_) | :intake(_)) { return [] }
+  if not periods.any(period => has_shared_costs(books, period, filters)) { return [] }
+
+  var found = List<Outage>()
+  for platform in Platform.all {
+    outages = periods.map(period => Outage {
+      platform,
+      period,
+      days: books.bill.unmetered_days(platform, period).size,
+    })
+
+    // A platform that's never metered is no reason for a change.
+    if outages.all(it => it.days == it.period.length()) { continue }
+    found.append(outages.filter(it => it.days > 0))
+  }
+
+  found
+}
+
+fn has_shared_costs(books: Ledger, period: Period, filters: Filter) -> Bool {
+  books.totals_by(period, filters, it => it.route is :shared(_, _, _)).has(true)
+}

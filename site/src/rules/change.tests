@@ -39,3 +39,10 @@ test "an extra day costs a day of the earlier month, however many charges there 
   expect books.bill.total(:month(4)) == 287_255_15
   expect explain(books, :month(4), :month(5), Filter {}).extra_days_cost == 9_575_17
 }
+
+test "a meter that went out is an outage, and one that was never there isn't" {
+  books = Ledger(round_numbers_bill())
+  expect outages_behind(books, [:month(4), :month(5)], search)
+    == [Outage { platform: :monitoring, period: :month(5), days: 2 }]
+  expect outages_behind(books, [:month(3), :month(4)], Filter.only(:payer(:nobody))).is_empty()
+}

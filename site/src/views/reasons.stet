@@ -1,5 +1,5 @@
 import ../rules/calendar { Period }
-import ../rules/change { Cause, Driver, Explanation }
+import ../rules/change { Cause, Driver, Explanation, Outage, outages_behind }
 import ../rules/company { Platform }
 import ../rules/share { Kind }
 import ../state
@@ -51,6 +51,7 @@ view ReasonList(found: Explanation, earlier: Period) {
       "{subject(state.filters)}, from {earlier.label()} to {state.period.label()}. The reasons add up to the change."
     </p>
   </hgroup>
+  <OutageNote earlier={earlier}/>
   if @rows.is_empty() { <p class="empty">"Nothing rose or fell."</p> }
   <ul>
     for row in @rows {
@@ -68,6 +69,21 @@ view ReasonList(found: Explanation, earlier: Period) {
       </li>
     }
   </ul>
+}
+
+view OutageNote(earlier: Period) {
+  live outages = outages_behind(state.books, [earlier, state.period], state.filters)
+
+  if @outages.is_empty() { return }
+  <p class="note kind-unassigned">
+    <i class="swatch"></i>" {@outages.map(outage_sentence).join(" ")} "
+    "Costs that reach an unmetered platform go to no team, so teams get less from other platforms too."
+  </p>
+}
+
+fn outage_sentence(outage: Outage) -> Text {
+  days = outage.days.with_noun("day", "days")
+  "{outage.platform.label} was unmetered for {days} in {outage.period.label()}."
 }
 
 fn heading(cents: Int) -> Text {
