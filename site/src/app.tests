@@ -207,6 +207,12 @@ test "a plan shows its used and idle cost, and a team's part of each" {
     == "Week of May 25: $560.00\nDirect $210.00\nUnused prepaid $350.00"
 }
 
+test "a plan that nobody bought has its idle cost in the summary" {
+  tab = open_tab("/?service=database-plan")
+  expect tab.texts(css(".plan b"))[1] == "$1,290.28 idle"
+  expect tab.has_text(css(".tile.kind-unused"), "$1,290.28")
+}
+
 test "a team's bill is traced to the original charges" {
   tab = open_tab("/?bill=round&payer=checkout")
   expect tab.texts(css(".charges td"))
