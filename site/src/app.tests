@@ -1,8 +1,10 @@
 // The page tests use the round-numbers bill, which is worked out by hand in rules/ledger.tests.
 import test_tabs { css, open_tab, wait }
-import ./rules/company { Team }
+import ./rules/company { Service, Team }
+import ./rules/filter { Facet, Filter }
 import ./rules/ledger { Ledger }
 import ./samples/invented { invent_bill }
+import ./selection { Selection }
 
 with test_tabs
 
@@ -211,6 +213,31 @@ test "a plan that nobody bought has its idle cost in the summary" {
   tab = open_tab("/?service=database-plan")
   expect tab.texts(css(".plan b"))[1] == "$1,290.28 idle"
   expect tab.has_text(css(".tile.kind-unused"), "$1,290.28")
+}
+
+test "all idle cost is told apart in the summary and the download, whoever pays for it" {
+  set_time_limit(180s)
+  books = Ledger(invent_bill(1))
+  plans = Service.all.filter(it => it.is_prepaid).map(it => Facet.service(it))
+  others: List<Facet> = [
+    :payer(:nobody), :payer(:team(:discovery)), :intake(:platform(:kubernetes)),
+  ]
+
+  // Kubernetes' meter is out for part of this week.
+  for facet in plans + others {
+    chosen = Selection { period: :week(23), filter: Filter.only(facet) }
+    idle = books.totals_by(chosen.period, chosen.filter, it => it.is_unused)[true]
+    tab = open_tab("/?{chosen.query()}")
+    amounts =
+      tab.texts(css(".tile.kind-unused"))[0].words().list().filter(it => it.starts_with("$"))
+    expect amounts.sum(it => cents_in(it)) == idle
+
+    tab.click("Download all as CSV")
+    rows = tab.downloads().last()?.text() else ""
+    idle_rows = rows.lines().filter(line => line.contains(",Idle,"))
+    expect idle_rows.sum(line => cents_in(line.cut_last(',').1 else "")) == idle
+    tab.close()
+  }
 }
 
 test "a team's bill is traced to the original charges" {
