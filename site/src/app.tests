@@ -263,7 +263,9 @@ test "the download has each share that's in the total" {
   tab.click("Download all as CSV")
   lines = tab.downloads()[0].text().lines()
   expect lines[3]
-    == "2026-05-01,Cluster nodes,Compute,Kubernetes,Monitoring,Checkout,Inherited,300.00,80.00"
+    == "2026-05-01,Cluster nodes,Compute,Kubernetes,Monitoring,Checkout,Inherited,,300.00,80.00"
+  expect lines[6]
+    == "2026-05-01,Reserved GPUs,GPU plan,A team,No platform,Checkout,Direct,Used,100.00,20.00"
   expect lines[1..].sum(line => cents_in(line.cut_last(',').1 else "")) == 11_738_00
 }
 

@@ -132,6 +132,11 @@ pub fn Ledger.totals_by<K: Key + Owned + Copy>(
   totals
 }
 
+// Idle hours that no team pays for are of the kind `unassigned`, and not `unused`.
+pub fn Ledger.unassigned_idle(self, period: Period, filter: Filter) -> Int {
+  @totals_by(period, filter, it => it.is_unused and it.kind() == :unassigned).get(true) else 0
+}
+
 pub data Subtotal { key facet: Facet, amount: Breakdown }
 
 // Returns a row for each facet of a dimension. The filter's own choice in that dimension is set

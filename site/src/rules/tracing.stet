@@ -84,8 +84,8 @@ pub fn trace_entries(entries: [Entry], filters: Filter) -> Trace {
 pub fn shares_as_csv(books: Ledger, period: Period, filters: Filter) -> Text {
   var sheet = csv.Writer.for_people(',')
   sheet.write_row([
-    "Date", "Charge", "Service", "Billed to", "Passed on by", "Paid by", "Kind", "Whole charge",
-    "Share",
+    "Date", "Charge", "Service", "Billed to", "Passed on by", "Paid by", "Kind", "Plan hours",
+    "Whole charge", "Share",
   ])
   for entry in books.entries {
     origin = entry.charge.origin
@@ -94,6 +94,7 @@ pub fn shares_as_csv(books: Ledger, period: Period, filters: Filter) -> Text {
       sheet.write_cell("{date_of(origin.day)}")
       sheet.write_cell(origin.item)
       for dimension in Dimension.all { sheet.write_cell(dimension.facet_of(share).label()) }
+      sheet.write_cell(plan_hours(entry.charge, share))
       sheet.write_cell(Usd.units(entry.charge.cents).text())
       sheet.write_cell(Usd.units(share.cents).text())
       sheet.end_row()
@@ -101,4 +102,9 @@ pub fn shares_as_csv(books: Ledger, period: Period, filters: Filter) -> Text {
   }
 
   sheet.take_text()
+}
+
+// An unassigned share's kind doesn't say whether it was idle.
+fn plan_hours(charge: Charge, part: Share) -> Text {
+  if charge.coverage is none { "" } else if part.is_unused { "Idle" } else { "Used" }
 }

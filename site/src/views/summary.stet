@@ -36,10 +36,18 @@ pub view Summary() {
 }
 
 view KindTile(kind: Kind, cents: Int, total: Int) {
+  live more_idle =
+    if kind == :unused { state.books.unassigned_idle(state.period, state.filters) } else { 0 }
+  live note = if @more_idle > 0 {
+    "Another {dollars(@more_idle)} is idle and unassigned"
+  } else {
+    Text(meaning(kind))
+  }
+
   <button
     class="plain tile kind-{kind.name}"
     aria-label={full_label(:kind(kind))}
-    aria-description={dollars(cents)}
+    aria-description="{dollars(cents)}. {@note}"
     aria-pressed={state.filters.facets.has(:kind(kind))}
     on.click={state.toggle(:kind(kind))}
   >
@@ -47,7 +55,7 @@ view KindTile(kind: Kind, cents: Int, total: Int) {
       <i class="swatch"></i>{kind.label}<small>{percent(cents, total)}</small>
     </span>
     <b>{dollars(cents)}</b>
-    <small>{meaning(kind)}</small>
+    <small>{@note}</small>
   </button>
 }
 
