@@ -258,6 +258,13 @@ test "a team's bill is traced to the original charges" {
   expect tab.texts(css(".listed")) == ["1 line, with shares of $3,845.00"]
 }
 
+test "a charge is found by its amount" {
+  tab = open_tab("/?bill=round&payer=checkout")
+  tab.type(css(".charges input"), each("$6,200.00", "6,200"))
+  wait(1s)
+  expect tab.texts(css(".row-link")) == ["Orders database"]
+}
+
 test "the download has each share that's in the total" {
   tab = open_tab("/?bill=round&payer=checkout")
   tab.click("Download all as CSV")
