@@ -265,6 +265,17 @@ test "a charge is found by its amount" {
   expect tab.texts(css(".row-link")) == ["Orders database"]
 }
 
+test "a search for anything in the table finds just the rows that show it" {
+  set_time_limit(120s)
+  tab = open_tab("/?bill=round&payer=checkout")
+  rows = tab.texts(css(".charges tbody tr"))
+  for word in Set.of(rows.flat_map(row => row.lower_ascii().words().list().map(it => Text(it)))) {
+    tab.type(css(".charges input"), word)
+    wait(1s)
+    expect tab.texts(css(".charges tbody tr")) == rows.filter(it => it.lower_ascii().contains(word))
+  }
+}
+
 test "the download has each share that's in the total" {
   tab = open_tab("/?bill=round&payer=checkout")
   tab.click("Download all as CSV")
