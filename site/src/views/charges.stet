@@ -9,7 +9,19 @@ import ../wording { dollars, percent, subject }
 import ./bars { StackedBar }
 import ./trace_sheet { TraceSheet }
 
-data ChargeRow { item: Text, service: Text, owner: Text, billed: Int, share: Int, parts: Breakdown }
+data Figures { billed: Text, fraction: Text, share: Text }
+
+// The table sorts by the amounts in cents, and searches `figures`, which has them as they're drawn.
+data ChargeRow {
+  item: Text,
+  service: Text,
+  owner: Text,
+  billed: Int,
+  share: Int,
+  parts: Breakdown,
+  figures: Figures,
+}
+
 pub ChargeRow is fields.Fields
 
 pub view Charges() {
@@ -17,12 +29,14 @@ pub view Charges() {
   live rows = line_items(state.books, state.period, state.filters).map(as_row)
   live scale = @rows.map(row => row.share).max() else 0
   live columns = [
-    data_table.column("item", "Charge"),
+    data_table.column("item", "Charge", also_shows: [
+      "figures.billed", "figures.fraction", "figures.share",
+    ]),
     data_table.column("service", "Service"),
     data_table.column("owner", "Owner"),
-    data_table.column("billed", "Whole charge"),
+    data_table.column("billed", "Whole charge", searchable: false),
     data_table.column("fraction", "Part", numeric: true, has_data: false),
-    data_table.column("share", "Share"),
+    data_table.column("share", "Share", searchable: false),
     data_table.column("bar", "By kind", width: 220, cell_class: "wide-only", has_data: false),
   ]
   live table =
@@ -66,9 +80,9 @@ pub view Charges() {
           >
             {row.item}
           </button>
-          "billed" => "{dollars(row.billed)}"
-          "fraction" => "{percent(row.share, row.billed)}"
-          "share" => <b>{dollars(row.share)}</b>
+          "billed" => "{row.figures.billed}"
+          "fraction" => "{row.figures.fraction}"
+          "share" => <b>{row.figures.share}</b>
           "bar" => <StackedBar amount={row.parts} scale={@scale}/>
           else => "{@table.cell_text(row, field)}"
         }
@@ -85,13 +99,19 @@ pub view Charges() {
 }
 
 fn as_row(line: LineItem) -> ChargeRow {
+  share = line.part.total()
   ChargeRow {
     item: line.first.origin.item,
     service: line.first.origin.service.label,
     owner: line.first.owner?.label() else "No owner",
     billed: line.billed,
-    share: line.part.total(),
+    share,
     parts: line.part,
+    figures: Figures {
+      billed: dollars(line.billed),
+      fraction: percent(share, line.billed),
+      share: dollars(share),
+    },
   }
 }
 

@@ -36,8 +36,12 @@ pub view Summary() {
 }
 
 view KindTile(kind: Kind, cents: Int, total: Int) {
-  live more_idle =
-    if kind == :unused { state.books.unassigned_idle(state.period, state.filters) } else { 0 }
+  live more_idle = if kind == :unused {
+    state.books.unassigned_idle(state.period, state.filters)
+  } else {
+    0
+  }
+
   live note = if @more_idle > 0 {
     "Another {dollars(@more_idle)} is idle and unassigned"
   } else {
