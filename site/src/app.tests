@@ -138,6 +138,13 @@ test "a team's lead is told why her bill grew" {
   expect tab.texts(css(".reasons small"))[3].ends_with("unmetered for 2 days in May")
 }
 
+test "the keyboard goes on from the reasons after See why" {
+  tab = open_tab("/?bill=round")
+  tab.press_in("See why", "enter")
+  tab.press("tab")
+  expect tab.is_focused(css(".plan button"))
+}
+
 test "a bill that fell, stood still or has no past says so" {
   tab = open_tab("/?bill=round&payer=search&period=month-2")
   expect tab.texts(css(".reasons h2")) == ["Why it fell by $1,119.00"]
