@@ -11,7 +11,7 @@ const most_drivers = 8
 data Reason { key title: Text, detail: Text, change: Int, kind: Kind? = none }
 
 pub view Reasons() {
-  <section class="panel reasons" id="reasons">
+  <section class="panel reasons" id="reasons" tabindex="-1">
     if state.period.previous() is some(earlier) and state.explanation is some(found) {
       <ReasonList found={found} earlier={earlier}/>
     } else {
@@ -36,8 +36,13 @@ pub view MainReason() {
 
   <p class="main-reason">
     <span>"Biggest reason: " <b>{main.title}</b>", {signed_dollars(main.change)}."</span>" "
-    <button class="link" on.click={Window.scroll_to("reasons")}>"See why"</button>
+    <button class="link" on.click={go_to_reasons()}>"See why"</button>
   </p>
+}
+
+fn go_to_reasons() {
+  Window.focus("reasons")
+  Window.scroll_to("reasons")
 }
 
 view ReasonList(found: Explanation, earlier: Period) {
