@@ -145,6 +145,19 @@ test "the keyboard goes on from the reasons after See why" {
   expect tab.is_focused(css(".plan button"))
 }
 
+fn expect_reasons_below_top_bar(address: Str, width: Int) {
+  tab = open_tab(address)
+  tab.resize(width, 740)
+  tab.click("See why")
+  wait(1s)
+  bar = tab.bounding_box(css(".top-bar"))
+  expect bar.y + bar.height <= tab.bounding_box(css(".reasons h2")).y < 370.0
+}
+
+test "on a phone, See why leaves the reasons clear of the top bar" {
+  expect_reasons_below_top_bar("/?payer=search&service=compute-plan&period=week-23", 360)
+}
+
 test "a bill that fell, stood still or has no past says so" {
   tab = open_tab("/?bill=round&payer=search&period=month-2")
   expect tab.texts(css(".reasons h2")) == ["Why it fell by $1,119.00"]
