@@ -158,6 +158,15 @@ test "on a phone, See why leaves the reasons clear of the top bar" {
   expect_reasons_below_top_bar("/?payer=search&service=compute-plan&period=week-23", 360)
 }
 
+test "the reasons are clear of the top bar at any width, with every sort of filter on" {
+  set_time_limit(120s)
+  expect_reasons_below_top_bar(
+    "/?bill=round&period=week-23&service=compute&intake=kubernetes&outlet=monitoring"
+      + "&payer=unassigned&kind=unassigned",
+    each(320, 360, 641, 800, 961, 1280),
+  )
+}
+
 test "a bill that fell, stood still or has no past says so" {
   tab = open_tab("/?bill=round&payer=search&period=month-2")
   expect tab.texts(css(".reasons h2")) == ["Why it fell by $1,119.00"]
