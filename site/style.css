@@ -15,7 +15,13 @@
   :root { --glide: 0s; }
 }
 
+/* This leaves room for the top bar, whose filters wrap on a narrow screen. */
 html { scroll-padding-top: 6rem; }
+
+@media (max-width: 60rem) {
+  html { scroll-padding-top: 12rem; }
+}
+
 body { background: light-dark(#f3f4f8, #0e1015); font-variant-numeric: tabular-nums; }
 
 /* Each kind of spending has one color everywhere. Unassigned costs are striped as well. */
