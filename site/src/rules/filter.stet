@@ -88,7 +88,11 @@ pub data Filter { facets: List<Facet> = [] }
 
 pub fn Filter.only(facet: Facet) -> Filter { Filter { facets: [facet] } }
 
-pub fn Filter.matches(self, share: Share) -> Bool { @facets.all(facet => facet.matches(share)) }
+pub fn Filter.matches(self, share: Share) -> Bool {
+  claim result == every facet in @facets { facet.matches(share) }
+
+  @facets.all(facet => facet.matches(share))
+}
 
 pub fn Filter.choice(self, dimension: Dimension) -> Facet? {
   @facets.first_where(facet => facet.dimension() == dimension)

@@ -1,6 +1,6 @@
 // The specification's rules, for any bill at all.
 import ./bill { Meters }
-import ./calendar { Period }
+import ./calendar { Day, Period, months, weeks }
 import ./company { Platform, Team }
 import ./fairness {
   Passage, cents_billed_to, cents_in, cents_inherited, is_closed, is_in, is_near, pays_by_usage,
@@ -17,6 +17,30 @@ pub proof fn teams_and_unassigned_equal_the_bill(books: Ledger, period: Period) 
   claim sums.unassigned == cents_where(books.entries, period, only(:nobody))
 
   each_entry_is_paid_in_full(books.entries, period)
+}
+
+// With no filter on, the total is the bill, and so are the teams' rows with the one for unassigned
+// costs.
+pub proof fn the_whole_bill_is_listed(books: Ledger, period: Period) {
+  spec rows = books.subtotals(period, Filter {}, :payer)
+  claim books.breakdown(period, Filter {}).total() == books.bill.total(period)
+  claim rows.sum(row_cents) == books.bill.total(period)
+
+  no_filter_keeps_every_cent(books.entries, period)
+  prove every payer: Payer { identical(Filter {}.choosing(:payer(payer)), only(payer)) }
+  prove rows.size == Team.all.size + 1
+  prove every team: Team {
+    row_cents(rows[Int(team)]) == cents_where(books.entries, period, only(:team(team)))
+  }
+
+  prove row_cents(rows[Team.all.size]) == cents_where(books.entries, period, only(:nobody))
+  payers_rows_have_every_cent(rows, books.entries, period)
+}
+
+// Both sides of the balance would agree on a calendar that dropped a day, or counted one twice.
+pub proof fn each_day_is_billed_once(day: Day) {
+  claim months.count(month => month.has(day)) == 1
+  claim weeks.count(week => week.has(day)) == 1
 }
 
 // The total that's shown once a team is chosen is the one that its row had before, and no team's
@@ -173,6 +197,10 @@ spec fn recorded_nothing(meters: Meters, platform: Platform) -> Bool {
 spec fn all_units(meters: Meters, platform: Platform) -> Int {
   readings = meters.get(platform) else return 0
   readings.sum(reading => reading.units)
+}
+
+spec fn row_cents(row: Subtotal) -> Int {
+  row.amount.direct + row.amount.inherited + row.amount.unused + row.amount.unassigned
 }
 
 spec fn only(payer: Payer) -> Filter { Filter.only(:payer(payer)) }

@@ -17,14 +17,28 @@ spec fn listed_cents(item: LineItem) -> Int {
   item.part.direct + item.part.inherited + item.part.unused + item.part.unassigned
 }
 
+spec fn billed_for(entries: [Entry], period: Period, item: Str) -> Int {
+  entries.sum(entry => {
+    origin = entry.charge.origin
+    if period.has(origin.day) and origin.item == item { entry.charge.cents } else { 0 }
+  })
+}
+
 pub fn line_items(books: Ledger, period: Period, filters: Filter) -> List<LineItem> {
   claim result.sum(listed_cents) == cents_where(books.entries, period, filters)
+  claim every line in result {
+    line.billed == billed_for(books.entries, period, line.first.origin.item)
+  }
 
   var items = Map<Text, LineItem>()
   for done, entry in books.entries {
     invariant items.values().sum(listed_cents)
       == cents_where(books.entries[..done], period, filters)
     invariant every _, item in items { listed_cents(item) >= 0 }
+    invariant every name, item in items { item.first.origin.item == name }
+    invariant every name: Text {
+      (items.get(name)?.billed else 0) == billed_for(books.entries[..done], period, name)
+    }
 
     if not period.has(entry.charge.origin.day) { continue }
     edit item = items.get_or_insert(entry.charge.origin.item, LineItem { first: entry.charge })

@@ -49,6 +49,45 @@ proof fn each_entry_is_paid_in_full(entries: [Entry], period: Period) {
   }
 }
 
+proof fn no_filter_keeps_every_cent(entries: [Entry], period: Period) {
+  claim cents_where(entries, period, Filter {})
+    == entries
+      .map(entry => entry.charge)
+      .sum(charge => if period.has(charge.origin.day) { charge.cents } else { 0 })
+
+  if entries.size > 0 {
+    prove matching_cents(entries[0].shares, Filter {}) == entries[0].charge.cents
+    no_filter_keeps_every_cent(entries[1..], period)
+    first_entry_and_the_rest(entries, period, Filter {})
+  }
+}
+
+proof fn payers_rows_have_every_cent(rows: [Subtotal], entries: [Entry], period: Period) {
+  require rows.size == Team.all.size + 1
+  require every team: Team {
+    row_cents(rows[Int(team)]) == cents_where(entries, period, only(:team(team)))
+  }
+
+  require row_cents(rows[Team.all.size]) == cents_where(entries, period, only(:nobody))
+  claim rows.sum(row_cents) == cents_where(entries, period, Filter {})
+
+  teams_and_one_more_row(rows)
+  prove Team.all.sum(team => row_cents(rows[Int(team)]))
+    == Team.all.sum(team => cents_where(entries, period, only(:team(team))))
+  each_entry_is_paid_in_full(entries, period)
+  no_filter_keeps_every_cent(entries, period)
+}
+
+proof fn teams_and_one_more_row(rows: [Subtotal]) {
+  require rows.size == Team.all.size + 1
+  claim rows.sum(row_cents)
+    == Team.all.sum(team => row_cents(rows[Int(team)])) + row_cents(rows[Team.all.size])
+
+  prove every at in 0..rows.size {
+    rows[..at + 1].sum(row_cents) == rows[..at].sum(row_cents) + row_cents(rows[at])
+  }
+}
+
 spec fn splits_at_first(entries: [Entry], period: Period, filter: Filter) -> Bool {
   first = entries.first() else return true
   own = if period.has(first.charge.origin.day) { matching_cents(first.shares, filter) } else { 0 }
