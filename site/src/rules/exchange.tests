@@ -98,3 +98,22 @@ test "the weights pass their check, however lopsided the readings" (
     }
   }
 }
+
+// Here the run-time check would pass any division between the two teams.
+test "a circle that barely leaks is still shared evenly" {
+  exchange = Exchange(meters_of([
+    (:kubernetes, :team(:search), 1),
+    (:kubernetes, :platform(:monitoring), 1_000_000_000_000),
+    (:monitoring, :team(:media), 1),
+    (:monitoring, :platform(:kubernetes), 1_000_000_000_000),
+  ]))
+  expect exchange.exit_weights(:kubernetes) == [500_000_000, 0, 500_000_000, 0, 0]
+}
+
+test "agrees with passing costs round and round, however little leaks to the teams" (
+  to_teams: List<(Platform, FewUnits)>,
+  between: List<(Platform, Platform, Shift)>,
+  first: Platform,
+) {
+  expect_same_as_model(to_teams, between.map(it => (it.0, it.1, Size(1 << it.2))), first)
+}

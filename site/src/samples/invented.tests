@@ -19,3 +19,12 @@ test "an invented bill balances, and its May has an outage and every kind of spe
   expect Kind.all.all(kind => may.part(kind) > 0)
   expect 3 <= books.bill.meters.count((day, meters) => day >= 151 and meters.size < 4) <= 5
 }
+
+test "each plan is billed a 365th of its price each day" {
+  charges = invent_bill(1).charges
+  for plan in Plan.all {
+    own = charges.filter(it => it.origin.item == plan.label)
+    expect own.map(it => Int(it.origin.day)) == List.filled_by(day_count, day => day)
+    expect own.all(it => (it.cents * 365 - plan.yearly_dollars * 100).abs() < 365)
+  }
+}
