@@ -95,7 +95,15 @@ pub fn Charge.portions(self) -> List<Portion> {
   claim if @coverage is some(plan) { divides_plan(result, self, plan) }
 
   coverage = @coverage else return [Portion { owner: @owner, cents: @cents }]
-  parts = split(@cents, coverage.draws.map(draw => draw.units) + [coverage.idle()])
+  hours = coverage.draws.map(draw => draw.units) + [coverage.idle()]
+  parts = split(@cents, hours)
+
+  // Without these two steps, the search is long and can fail.
+  prove hours.sum() == paid_hours(coverage) and coverage.idle() == idle_hours(coverage)
+  prove every at, draw in coverage.draws {
+    is_in_proportion(parts[at], @cents, draw.units, paid_hours(coverage))
+  }
+
   var portions = List<Portion>()
   for at, draw in coverage.draws {
     portions.push(Portion { owner: draw.user, cents: parts[at] })
