@@ -98,11 +98,8 @@ pub fn Charge.portions(self) -> List<Portion> {
   hours = coverage.draws.map(draw => draw.units) + [coverage.idle()]
   parts = split(@cents, hours)
 
-  // Without these two steps, the search is long and can fail.
+  // Without this step, the search is long and can fail.
   prove hours.sum() == paid_hours(coverage) and coverage.idle() == idle_hours(coverage)
-  prove every at, draw in coverage.draws {
-    is_in_proportion(parts[at], @cents, draw.units, paid_hours(coverage))
-  }
 
   var portions = List<Portion>()
   for at, draw in coverage.draws {

@@ -55,11 +55,7 @@ proof fn no_filter_keeps_every_cent(entries: [Entry], period: Period) {
       .map(entry => entry.charge)
       .sum(charge => if period.has(charge.origin.day) { charge.cents } else { 0 })
 
-  if entries.size > 0 {
-    prove matching_cents(entries[0].shares, Filter {}) == entries[0].charge.cents
-    no_filter_keeps_every_cent(entries[1..], period)
-    first_entry_and_the_rest(entries, period, Filter {})
-  }
+  if entries.size > 0 { no_filter_keeps_every_cent(entries[1..], period) }
 }
 
 proof fn payers_rows_have_every_cent(rows: [Subtotal], entries: [Entry], period: Period) {
@@ -72,8 +68,6 @@ proof fn payers_rows_have_every_cent(rows: [Subtotal], entries: [Entry], period:
   claim rows.sum(row_cents) == cents_where(entries, period, Filter {})
 
   teams_and_one_more_row(rows)
-  prove Team.all.sum(team => row_cents(rows[Int(team)]))
-    == Team.all.sum(team => cents_where(entries, period, only(:team(team))))
   each_entry_is_paid_in_full(entries, period)
   no_filter_keeps_every_cent(entries, period)
 }
