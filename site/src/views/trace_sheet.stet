@@ -115,7 +115,7 @@ view Routes(entries: [Entry]) {
   </data_table.Table>
 }
 
-// The meters of every platform that a day's charge reached, including their use of each other.
+// The meters of every platform that a day's routes name, including their use of each other.
 view Readings(entry: Entry) {
   live meters = state.books.bill.meters_on(entry.charge.origin.day)
 
