@@ -167,6 +167,15 @@ test "the reasons are clear of the top bar at any width, with every sort of filt
   )
 }
 
+test "a sign stays on the same line as its amount, at any phone's width" {
+  set_time_limit(120s)
+  tab = open_tab("/?payer=discovery&period=week-23")
+  for width in 320..=430 by 10 {
+    tab.resize(width, 800)
+    expect tab.bounding_box(css(".main-reason .amount")).height < 25.0
+  }
+}
+
 test "a bill that fell, stood still or has no past says so" {
   tab = open_tab("/?bill=round&payer=search&period=month-2")
   expect tab.texts(css(".reasons h2")) == ["Why it fell by $1,119.00"]

@@ -4,6 +4,7 @@ import ../rules/company { Platform }
 import ../rules/share { Kind }
 import ../state
 import ../wording { dollars, percent, signed_dollars, subject }
+import ./amount { Amount }
 import ./bars { percent_of }
 
 const most_drivers = 8
@@ -35,7 +36,7 @@ pub view MainReason() {
     candidates.filter(it => it.change * found.total() > 0).max_by(it => it.change.abs()) else return
 
   <p class="main-reason">
-    <span>"Biggest reason: " <b>{main.title}</b>", {signed_dollars(main.change)}."</span>" "
+    <span>"Biggest reason: " <b>{main.title}</b>", " <Amount cents={main.change}/>"."</span>" "
     <button class="link" on.click={go_to_reasons()}>"See why"</button>
   </p>
 }
@@ -70,7 +71,7 @@ view ReasonList(found: Explanation, earlier: Period) {
             style.width="{percent_of(row.change.abs(), @span)}%"
           ></i>
         </span>
-        <strong>{signed_dollars(row.change)}</strong>
+        <strong><Amount cents={row.change}/></strong>
       </li>
     }
   </ul>
