@@ -1,9 +1,10 @@
 // Explains the difference between two periods, as reasons that add up to it exactly.
 import ./calendar { Period }
 import ./company { Platform }
+import ./comparison { Change, Cost, Periods }
 import ./filter { Filter }
 import ./ledger { Ledger, cents_where }
-import ./money { is_in_proportion, scale }
+import ./money { is_in_proportion }
 import ./share { Kind, Share }
 
 // A team knows an inherited cost by the platform that it came from, and any other by its own name.
@@ -11,10 +12,13 @@ pub type Source = item(Text) | platform(Platform)
 pub data Cause { kind: Kind?, source: Source }
 
 // `change` leaves out what's due only to the periods' lengths.
-pub data Driver { key cause: Cause, before: Int = 0, now: Int = 0, change: Int = 0 }
+pub data Driver { key cause: Cause, before: Int, now: Int, change: Change }
 
-// `extra_days_cost` is what the extra or missing days cost, at the earlier period's daily rates.
-pub data Explanation { extra_days_cost: Int = 0, drivers: List<Driver> = [] }
+// `calendar` is what the extra or missing days cost, at the earlier period's daily rates.
+pub data Explanation { calendar: Change, drivers: List<Driver> }
+
+// What one charge cost for one cause.
+data Line { cause: Cause, cost: Cost }
 
 fn cause_of(part: Share, filters: Filter) -> Cause {
   // A cost that moves between kinds or teams doesn't change the company's bill, so it's no reason.
@@ -27,68 +31,65 @@ fn cause_of(part: Share, filters: Filter) -> Cause {
   }
 }
 
-pub fn Explanation.total(self) -> Int { @extra_days_cost + @drivers.sum(driver => driver.change) }
+pub fn Explanation.total(self) -> Int {
+  @calendar.cents + @drivers.sum(driver => driver.change.cents)
+}
 
-// The drivers come largest first, whether they rose or fell.
 pub fn explain(books: Ledger, earlier: Period, later: Period, filters: Filter) -> Explanation {
   claim result.total()
     == cents_where(books.entries, later, filters) - cents_where(books.entries, earlier, filters)
   claim is_in_proportion(
-    result.extra_days_cost,
+    result.calendar.cents,
     cents_where(books.entries, earlier, filters),
     later.length() - earlier.length(),
     earlier.length(),
   )
   claim every driver in result.drivers { is_change_of_rate(driver, earlier, later) }
 
-  pairs = pair_up(
-    books.totals_by(earlier, filters, it => cause_of(it, filters)),
-    books.totals_by(later, filters, it => cause_of(it, filters)),
-  )
-
-  // This is what each cause would have cost at its earlier daily rate.
-  expected = scale(pairs.map(it => Size(it.before)), later.length(), earlier.length())
-  extra_days_cost = expected.sum() - pairs.sum(it => it.before)
-
-  var drivers = List<Driver>()
-  for at, pair in pairs {
-    invariant drivers.sum(it => it.change) == pairs[..at].sum(it => it.now) - expected[..at].sum()
-
-    change = pair.now - expected[at]
-    if change != 0 { drivers.push(Driver { ..pair, change }) }
+  periods = Periods { earlier, later }
+  lines = list_lines(books, periods, filters)
+  Explanation {
+    calendar: periods.extra_days(lines.map(line => line.cost)),
+    drivers: find_drivers(lines, periods),
   }
-
-  drivers.sort_by(driver => -driver.change.abs())
-  Explanation { extra_days_cost, drivers }
 }
 
 // Without its change, a cause would have cost the same each day as it did before.
 spec fn is_change_of_rate(driver: Driver, earlier: Period, later: Period) -> Bool {
-  is_in_proportion(driver.now - driver.change, driver.before, later.length(), earlier.length())
+  is_in_proportion(
+    driver.now - driver.change.cents,
+    driver.before,
+    later.length(),
+    earlier.length(),
+  )
 }
 
-fn pair_up(before: Map<Cause, Int>, now: Map<Cause, Int>) -> List<Driver> {
-  claim result.sum(it => it.before) == before.values().sum()
-  claim result.sum(it => it.now) == now.values().sum()
+// Each line has the cost of just one of the periods.
+fn list_lines(books: Ledger, periods: Periods, filters: Filter) -> List<Line> {
+  claim result.sum(it => it.cost.before) == cents_where(books.entries, periods.earlier, filters)
+  claim result.sum(it => it.cost.now) == cents_where(books.entries, periods.later, filters)
 
-  var pairs = Map<Cause, Driver>()
-  for cause, cents in before {
-    invariant pairs.values().sum(it => it.before) + _rest.entry_list().sum(it => it.value)
-      == before.values().sum()
-    invariant pairs.values().sum(it => it.now) == 0
+  before = books.totals_by(periods.earlier, filters, it => (cause_of(it, filters), it.origin.item))
+  now = books.totals_by(periods.later, filters, it => (cause_of(it, filters), it.origin.item))
+  before.map(((cause, item), cents) => Line { cause, cost: Cost { item, before: cents } })
+    + now.map(((cause, item), cents) => Line { cause, cost: Cost { item, now: cents } })
+}
 
-    pairs.get_or_insert(cause, Driver { cause }).before += cents
+// The drivers come largest first, whether they rose or fell.
+fn find_drivers(lines: [Line], periods: Periods) -> List<Driver> {
+  var by_cause = Map<Cause, List<Cost>>()
+  for line in lines { by_cause.get_or_insert(line.cause, []).push(line.cost) }
+
+  var drivers = List<Driver>(), carried = 0
+  for cause, costs in by_cause {
+    (before, now) = (costs.sum(it => it.before), costs.sum(it => it.now))
+    change = periods.change_of_rate(costs, carried)
+    if change.cents != 0 { drivers.push(Driver { cause, before, now, change }) }
+    carried += before
   }
 
-  for cause, cents in now {
-    invariant pairs.values().sum(it => it.before) == before.values().sum()
-    invariant pairs.values().sum(it => it.now) + _rest.entry_list().sum(it => it.value)
-      == now.values().sum()
-
-    pairs.get_or_insert(cause, Driver { cause }).now += cents
-  }
-
-  pairs.values()
+  drivers.sort_by(driver => -driver.change.cents.abs())
+  drivers
 }
 
 pub data Outage { platform: Platform, period: Period, days: Int }

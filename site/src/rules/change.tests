@@ -5,8 +5,8 @@ const search = Filter.only(:payer(:team(:search)))
 
 test "Search's May is explained by a day, its servers, its idle GPUs and the outage" {
   found = explain(Ledger(round_numbers_bill()), :month(4), :month(5), search)
-  expect found.extra_days_cost == 373_00
-  expect found.drivers.map(it => (it.cause.kind, it.cause.source, it.change)) == [
+  expect found.calendar.cents == 373_00
+  expect found.drivers.map(it => (it.cause.kind, it.cause.source, it.change.cents)) == [
     (:direct, :item("Search servers"), 31 * 50_00),
     (:direct, :item("Reserved GPUs"), -31 * 30_00),
     (:unused, :item("Reserved GPUs"), 31 * 30_00),
@@ -16,20 +16,22 @@ test "Search's May is explained by a day, its servers, its idle GPUs and the out
 }
 
 test "a short month is put down to the calendar alone" {
-  expect explain(Ledger(round_numbers_bill()), :month(1), :month(2), search)
-    == Explanation { extra_days_cost: -3 * 373_00 }
+  found = explain(Ledger(round_numbers_bill()), :month(1), :month(2), search)
+  expect found.calendar.cents == -3 * 373_00 and found.drivers.is_empty()
 }
 
 test "a cause that comes or goes is counted" {
   books = Ledger(round_numbers_bill())
   unassigned = Filter.only(:payer(:nobody))
-  expect explain(books, :week(22), :week(23), unassigned).drivers.map(it => it.change) == [420_00]
-  expect explain(books, :week(23), :week(24), unassigned).drivers.map(it => it.change) == [-420_00]
+  expect explain(books, :week(22), :week(23), unassigned).drivers.map(it => it.change.cents)
+    == [420_00]
+  expect explain(books, :week(23), :week(24), unassigned).drivers.map(it => it.change.cents)
+    == [-420_00]
 }
 
 test "an outage and idle hours are no reason for the whole bill to change" {
   found = explain(Ledger(round_numbers_bill()), :month(4), :month(5), Filter {})
-  expect found.drivers.map(it => (it.cause.source, it.change))
+  expect found.drivers.map(it => (it.cause.source, it.change.cents))
     == [(:item("Search servers"), 31 * 50_00)]
 }
 
@@ -37,7 +39,24 @@ test "an outage and idle hours are no reason for the whole bill to change" {
 test "an extra day costs a day of the earlier month, however many charges there are" {
   books = Ledger(invent_bill(1))
   expect books.bill.total(:month(4)) == 287_255_15
-  expect explain(books, :month(4), :month(5), Filter {}).extra_days_cost == 9_575_17
+  expect explain(books, :month(4), :month(5), Filter {}).calendar.cents == 9_575_17
+}
+
+fn charges_of(change: Change) -> List<(Text, Int)> {
+  change.charges.map(charge => (charge.item, charge.cents))
+}
+
+test "each reason has the charges behind it, largest first whether they rose or fell" {
+  books = Ledger(round_numbers_bill())
+  unassigned = Filter.only(:payer(:nobody))
+  may = explain(books, :month(4), :month(5), unassigned)
+  expect charges_of(may.drivers[0].change) == [("Cluster nodes", 300_00), ("Log storage", 120_00)]
+  expect charges_of(may.calendar) == [("VPN gateways", 10_00), ("Forgotten disks", 5_00)]
+
+  week = explain(books, :week(23), :week(24), unassigned)
+  expect charges_of(week.drivers[0].change)
+    == [("Cluster nodes", -300_00), ("Log storage", -120_00)]
+  expect week.calendar.charges.is_empty()
 }
 
 test "a meter that went out is an outage, and one that was never there isn't" {

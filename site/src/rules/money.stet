@@ -7,6 +7,14 @@ pub spec fn is_in_proportion(part: Int, amount: Int, weight: Int, whole: Int) ->
   -whole < part * whole - amount * weight < whole
 }
 
+// Returns `weight / whole` of an amount, to the nearest cent. The weight may be negative.
+pub fn prorate(amount: Int, weight: Int, whole: Int) -> Int {
+  require whole > 0
+  claim 0 <= amount * weight + whole / 2 - result * whole < whole
+
+  Int((i128(amount) * weight + whole / 2).floor_div(whole))
+}
+
 // Divides an amount in proportion to the weights, without losing or making a cent.
 pub fn split(amount: Cents, weights: [Size]) -> List<Cents> {
   require weights.sum() > 0
@@ -18,7 +26,7 @@ pub fn split(amount: Cents, weights: [Size]) -> List<Cents> {
 }
 
 // Multiplies each value by `times / over`, and rounds so that their sum stays right too.
-pub fn scale(values: [Size], times: Int, over: Int) -> List<Cents> {
+fn scale(values: [Size], times: Int, over: Int) -> List<Cents> {
   require times >= 0, over > 0
   claim result.size == values.size and is_in_proportion(result.sum(), values.sum(), times, over)
   claim every i, part in result { is_in_proportion(part, values[i], times, over) }

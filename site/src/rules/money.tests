@@ -12,3 +12,8 @@ test "a large amount is split by large readings, though their product is over 64
   expect split(1_000_000_00, [92_233_719_908]) == [1_000_000_00]
   expect split(1_000_000_00, [2_000_000_000_000, 1_000_000_000_000]) == [666_666_67, 333_333_33]
 }
+
+test "a part of an amount is rounded to the nearest cent, on either side of zero" {
+  expect prorate(100, 2, 3) == 67 and prorate(100, -2, 3) == -67 and prorate(100, -1, 3) == -33
+  expect prorate(1_000_000_00, -2_000_000_000_000, 3_000_000_000_000) == -666_666_67
+}

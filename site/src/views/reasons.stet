@@ -29,7 +29,7 @@ pub view MainReason() {
   candidates = found.drivers.map(it => Reason {
     title: title(it.cause),
     detail: "",
-    change: it.change,
+    change: it.change.cents,
   }) + [calendar_reason(found, earlier)]
 
   main =
@@ -100,7 +100,7 @@ fn heading(cents: Int) -> Text {
 fn list_reasons(found: Explanation, earlier: Period) -> List<Reason> {
   shown = min(most_drivers, found.drivers.size)
   var rows = found.drivers[..shown].map(driver => describe(driver, earlier))
-  if found.extra_days_cost != 0 { rows.push(calendar_reason(found, earlier)) }
+  if found.calendar.cents != 0 { rows.push(calendar_reason(found, earlier)) }
   rows.sort_by(row => -row.change)
 
   rest = found.drivers[shown..]
@@ -108,7 +108,7 @@ fn list_reasons(found: Explanation, earlier: Period) -> List<Reason> {
     rows.push(Reason {
       title: "Everything else",
       detail: rest.size.with_noun("smaller change", "smaller changes"),
-      change: rest.sum(driver => driver.change),
+      change: rest.sum(driver => driver.change.cents),
     })
   }
 
@@ -120,7 +120,7 @@ fn calendar_reason(found: Explanation, earlier: Period) -> Reason {
   Reason {
     title: if days > earlier_days { "A longer month" } else { "A shorter month" },
     detail: "{days} days against {earlier_days}, at {earlier.label()}’s daily rate",
-    change: found.extra_days_cost,
+    change: found.calendar.cents,
   }
 }
 
@@ -130,7 +130,12 @@ fn describe(driver: Driver, earlier: Period) -> Reason {
     for note in meter_notes(platform, earlier) { detail.add(" · {note}") }
   }
 
-  Reason { title: title(driver.cause), detail, change: driver.change, kind: driver.cause.kind }
+  Reason {
+    title: title(driver.cause),
+    detail,
+    change: driver.change.cents,
+    kind: driver.cause.kind,
+  }
 }
 
 fn daily(cents: Int, period: Period) -> Text {

@@ -1,0 +1,78 @@
+// Compares some costs in two periods, charge by charge.
+import ./calendar { Period }
+import ./money { is_in_proportion, prorate }
+
+pub data Periods { earlier: Period, later: Period }
+
+// Returns what an earlier cost comes to over the later period's days. `carried` is the sum of the
+// costs that were stretched before it, whose rounding it takes up. So a run of costs comes to the
+// same cents as their total does, however they're grouped.
+pub fn Periods.stretch(self, cents: Int, carried: Int = 0) -> Int {
+  claim is_in_proportion(result, cents, @later.length(), @earlier.length())
+
+  (days, earlier_days) = (@later.length(), @earlier.length())
+  prorate(carried + cents, days, earlier_days) - prorate(carried, days, earlier_days)
+}
+
+// What some shares of one original charge came to in each period.
+pub data Cost { item: Text, before: Int = 0, now: Int = 0 }
+
+// One original charge's part of a change.
+pub data Contribution { key item: Text, cents: Int }
+
+// A rise or a fall, with the charges behind it. Those come largest first, whichever way they went.
+pub type Change { pub readonly cents: Int, pub readonly charges: List<Contribution> }
+  claim @charges.sum(charge => charge.cents) == @cents
+  claim every at in 1..@charges.size { @charges[at - 1].cents.abs() >= @charges[at].cents.abs() }
+
+fn Change.new(take charges: List<Contribution>) -> Change {
+  claim result.cents == old charges.sum(charge => charge.cents)
+
+  charges.sort_by(charge => -charge.cents.abs())
+  Change { cents: charges.sum(charge => charge.cents), charges }
+}
+
+// How much more the costs came to than they would have at their earlier daily rates.
+pub fn Periods.change_of_rate(self, costs: [Cost], carried: Int) -> Change {
+  claim result.cents
+    == costs.sum(it => it.now) - @stretch(costs.sum(it => it.before), carried: carried)
+
+  var contributions = List<Contribution>(), stretched = carried
+  for cost in by_charge(costs) {
+    cents = cost.now - @stretch(cost.before, carried: stretched)
+    contributions.push(Contribution { item: cost.item, cents })
+    stretched += cost.before
+  }
+
+  Change(contributions)
+}
+
+// What the extra or missing days cost, at the earlier daily rates.
+pub fn Periods.extra_days(self, costs: [Cost]) -> Change {
+  spec before = costs.sum(it => it.before)
+  claim result.cents == @stretch(before) - before
+
+  var contributions = List<Contribution>(), stretched = 0
+  for cost in by_charge(costs) {
+    cents = @stretch(cost.before, carried: stretched) - cost.before
+    if cents != 0 { contributions.push(Contribution { item: cost.item, cents }) }
+    stretched += cost.before
+  }
+
+  Change(contributions)
+}
+
+// Adds together the costs that are shares of the same charge.
+pub fn by_charge(costs: [Cost]) -> List<Cost> {
+  claim result.sum(it => it.before) == costs.sum(it => it.before)
+  claim result.sum(it => it.now) == costs.sum(it => it.now)
+
+  var totals = Map<Text, Cost>()
+  for cost in costs {
+    edit total = totals.get_or_insert(cost.item, Cost { item: cost.item })
+    total.before += cost.before
+    total.now += cost.now
+  }
+
+  totals.values()
+}
