@@ -9,6 +9,7 @@ import ./views/reasons { Reasons }
 import ./views/subtotals { Subtotals }
 import ./views/summary { Balance, Summary }
 import ./views/top_bar { TopBar }
+import ./views/trace_sheet { OpenTrace }
 import ./views/unassigned { Unassigned }
 import ./views/week_chart { WeekChart }
 
@@ -45,6 +46,7 @@ view Page() {
     </div>
     <Charges/>
     <Method/>
+    <OpenTrace/>
   </main>
   <tooltips.Tooltips delay={120ms}/>
 }

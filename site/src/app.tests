@@ -1,5 +1,5 @@
 // The page tests use the round-numbers bill, which is worked out by hand in rules/ledger.tests.
-import test_tabs { css, open_tab, wait }
+import test_tabs { BrowserTab, css, open_tab, wait }
 import ./rules/company { Service, Team }
 import ./rules/filter { Facet, Filter }
 import ./rules/ledger { Ledger }
@@ -123,6 +123,13 @@ test "a ribbon is as thick as its amount, and pointing at a stop lights only its
   expect tab.count(css(".lit")) == 3 and tab.count(css("g:last-of-type .lit")) == 1
 }
 
+fn reason(title: Str) -> Text { css(".reasons summary", showing: title) }
+
+fn listed_reasons(tab: BrowserTab) -> List<Text> {
+  (titles, amounts) = (tab.texts(css(".reasons b")), tab.texts(css(".reasons strong")))
+  List.filled_by(titles.size, at => "{titles[at]} {amounts[at]}")
+}
+
 test "a team's lead is told why her bill grew" {
   tab = open_tab("/?bill=round&payer=search")
   expect tab.texts(css(".main-reason span")) == ["Biggest reason: Search servers, +$1,550.00."]
@@ -141,8 +148,10 @@ test "a team's lead is told why her bill grew" {
 test "the keyboard goes on from the reasons after See why" {
   tab = open_tab("/?bill=round")
   tab.press_in("See why", "enter")
-  tab.press("tab")
-  expect tab.is_focused(css(".plan button"))
+  for next in [reason("Search servers"), reason("A longer month"), css(".plan button")] {
+    tab.press("tab")
+    expect tab.is_focused(next)
+  }
 }
 
 fn expect_reasons_below_top_bar(address: Str, width: Int) {
@@ -223,6 +232,43 @@ test "a list of reasons that's cut short still adds up" {
   may = cents_in(tab.texts(css(".grand-total"))[0])
   tab.click("April")
   expect explained == may - cents_in(tab.texts(css(".grand-total"))[0])
+}
+
+test "the whole bill's reasons, and the unassigned costs', open to their charges" {
+  tab = open_tab("/?bill=round")
+  expect listed_reasons(tab) == ["Search servers +$1,550.00", "A longer month +$775.00"]
+  expect tab.texts(css(".behind li")).is_empty()
+  tab.click(reason("Search servers"))
+  expect tab.texts(css(".behind li")) == ["Search servers +$1,550.00"]
+
+  tab.click("Filter to Unassigned")
+  expect listed_reasons(tab) == ["Unassigned at Monitoring +$420.00", "A longer month +$15.00"]
+  tab.click(reason("Unassigned at Monitoring"))
+  expect tab.texts(css(".behind li")) == ["Cluster nodes +$300.00", "Log storage +$120.00"]
+}
+
+test "the keyboard opens a reason and traces a charge, even one that no longer matches" {
+  tab = open_tab("/?bill=round&payer=unassigned&period=week-24")
+  tab.press_in(reason("Unassigned at Monitoring"), "enter")
+  tab.press("tab")
+  tab.press("enter")
+  expect tab.texts(css(".trace-sums b")) == ["$0.00", "$2,100.00", "$2,100.00"]
+  expect tab.is_visible("None of this charge matches your filters in the week of May 18.")
+  tab.press("escape")
+  expect tab.is_focused("Trace Cluster nodes, behind Unassigned at Monitoring")
+}
+
+test "Everything else opens to the reasons that it holds, and those to their charges" {
+  tab = open_tab("/")
+  folded = cents_in(tab.texts(css(".reasons strong")).last() else "")
+  expect tab.has_text(reason("Everything else"), "18 smaller changes")
+  tab.click(reason("Everything else"))
+  amounts = tab.texts(css(".folded strong"))
+  expect amounts.size == 18 and amounts.sum(it => cents_in(it)) == folded
+
+  first = tab.texts(css(".folded b"))[0]
+  tab.click(reason(first))
+  expect tab.texts(css(".behind li")) == ["{first} {amounts[0]}"]
 }
 
 test "unassigned costs stay in view, with their reasons, while a team is chosen" {

@@ -7,7 +7,7 @@ import ../rules/tracing { LineItem, line_items, shares_as_csv }
 import ../state
 import ../wording { dollars, percent, subject }
 import ./bars { StackedBar }
-import ./trace_sheet { TraceSheet }
+import ./trace_sheet { open_trace }
 
 data Figures { billed: Text, fraction: Text, share: Text }
 
@@ -25,7 +25,6 @@ data ChargeRow {
 pub ChargeRow is fields.Fields
 
 pub view Charges() {
-  var opened: Text? = none
   live rows = line_items(state.books, state.period, state.filters).map(as_row)
   live scale = @rows.map(row => row.share).max() else 0
   live columns = [
@@ -42,13 +41,6 @@ pub view Charges() {
   live table =
     data_table.table(@rows, row => row.item, @columns, default_sort: "-share", is_paged: false)
   live listed = @table.rows_at(@table.positions)
-
-  // Back can change the page under the sheet, to one that doesn't have its charge or its day.
-  task close_when_page_changes {
-    restart on state.sample, state.period, state.filters
-
-    @opened = none
-  }
 
   <section class="panel charges" id="charges">
     <header>
@@ -76,7 +68,7 @@ pub view Charges() {
           "item" => <button
             class="link row-link"
             aria-label="Trace {row.item}"
-            on.click={@opened = row.item}
+            on.click={open_trace(row.item)}
           >
             {row.item}
           </button>
@@ -93,9 +85,6 @@ pub view Charges() {
       <b>{dollars(@listed.sum(row => row.share))}</b>
     </p>
   </section>
-  if @opened is some(item) {
-    <TraceSheet key={item} item={item} on.close={@opened = none}/>
-  }
 }
 
 fn as_row(line: LineItem) -> ChargeRow {

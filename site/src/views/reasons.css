@@ -2,15 +2,32 @@
 
 ul { display: grid; margin: 0; padding: 0; list-style: none; }
 
-li {
+li { margin: 0; }
+details { margin: 0; padding: 0; border: 0; border-top: 1px solid var(--border); border-radius: 0; }
+
+summary {
   display: grid;
   grid-template-columns: minmax(0, 3fr) minmax(0, 2fr) 6rem;
   align-items: center;
   gap: 0.3rem 1rem;
   margin: 0;
-  padding-block: 0.5rem;
-  border-top: 1px solid var(--border);
+  padding: 0.5rem 0;
+  font-weight: inherit;
+  cursor: pointer;
 }
+
+summary::before, summary::after { content: none; }
+summary:hover b { text-decoration: underline; }
+
+.about { position: relative; margin-inline-start: var(--indent); }
+.arrow { position: absolute; inset: 0.2rem auto auto -1.25rem; color: var(--muted-foreground); }
+details[open] > summary .arrow { rotate: 90deg; }
+
+.reason-list { --indent: 1.25rem; }
+.folded { --indent: 2.5rem; }
+
+.behind { max-width: 26rem; margin: 0 0 0.6rem var(--indent); font-size: 0.8125rem; }
+.behind li { display: flex; align-items: baseline; justify-content: space-between; gap: 1rem; padding-block: 0.2rem; }
 
 b { font-weight: 600; }
 small { display: block; color: var(--muted-foreground); font-size: 0.78rem; }
@@ -28,6 +45,7 @@ strong { text-align: end; }
 }
 
 @media (max-width: 40rem) {
-  li { grid-template-columns: minmax(0, 1fr) 6rem; }
-  li > div { grid-column: 1 / -1; }
+  summary { grid-template-columns: minmax(0, 1fr) 6rem; }
+  .about { grid-column: 1 / -1; }
+  .track { margin-inline-start: 1.25rem; }
 }

@@ -1,15 +1,21 @@
+import icons { Icon }
 import ../rules/calendar { Period }
 import ../rules/change { Cause, Driver, Explanation, Outage, outages_behind }
 import ../rules/company { Platform }
+import ../rules/comparison { Change }
 import ../rules/share { Kind }
 import ../state
 import ../wording { dollars, percent, signed_dollars, subject }
 import ./amount { Amount }
 import ./bars { percent_of }
+import ./trace_sheet { open_trace }
 
 const most_drivers = 8
 
-data Reason { key title: Text, detail: Text, change: Int, kind: Kind? = none }
+data Reason { key title: Text, detail: Text, change: Change, kind: Kind? = none }
+
+// The bars share a scale, which runs for `span` cents from the deepest fall.
+data Scale { deepest_fall: Int, span: Int }
 
 pub view Reasons() {
   <section class="panel reasons" id="reasons" tabindex="-1">
@@ -29,14 +35,18 @@ pub view MainReason() {
   candidates = found.drivers.map(it => Reason {
     title: title(it.cause),
     detail: "",
-    change: it.change.cents,
+    change: it.change,
   }) + [calendar_reason(found, earlier)]
 
-  main =
-    candidates.filter(it => it.change * found.total() > 0).max_by(it => it.change.abs()) else return
+  main = candidates
+      .filter(it => it.change.cents * found.total() > 0)
+      .max_by(it => it.change.cents.abs())
+    else return
 
   <p class="main-reason">
-    <span>"Biggest reason: " <b>{main.title}</b>", " <Amount cents={main.change}/>"."</span>" "
+    <span>
+      "Biggest reason: " <b>{main.title}</b>", " <Amount cents={main.change.cents}/>"."
+    </span>" "
     <button class="link" on.click={go_to_reasons()}>"See why"</button>
   </p>
 }
@@ -47,9 +57,11 @@ fn go_to_reasons() {
 }
 
 view ReasonList(found: Explanation, earlier: Period) {
-  live rows = list_reasons(found, earlier)
-  live deepest_fall = max(0, @rows.map(row => -row.change).max() else 0)
-  live span = @deepest_fall + max(0, @rows.map(row => row.change).max() else 0)
+  live shown = min(most_drivers, found.drivers.size)
+  live rows = list_reasons(found, earlier, @shown)
+  live folded = found.drivers[@shown..].map(driver => describe(driver, earlier))
+  live folded_cents = @folded.sum(row => row.change.cents)
+  live scale = scale_for((@rows + @folded).map(row => row.change.cents) + [@folded_cents])
 
   <hgroup>
     <h2>{heading(found.total())}</h2>
@@ -59,22 +71,81 @@ view ReasonList(found: Explanation, earlier: Period) {
   </hgroup>
   <OutageNote earlier={earlier}/>
   if @rows.is_empty() { <p class="empty">"Nothing rose or fell."</p> }
-  <ul>
-    for row in @rows {
-      <li>
-        <div><b>{row.title}</b><small>{row.detail}</small></div>
-        <span class="track">
-          <i class="zero" style.left="{percent_of(@deepest_fall, @span)}%"></i>
-          <i
-            class="swing kind-{row.kind?.name else "none"}"
-            style.left="{percent_of(@deepest_fall + min(0, row.change), @span)}%"
-            style.width="{percent_of(row.change.abs(), @span)}%"
-          ></i>
-        </span>
-        <strong><Amount cents={row.change}/></strong>
-      </li>
+  <ul class="reason-list">
+    for row in @rows { <ReasonRow reason={row} scale={@scale}/> }
+    if not @folded.is_empty() {
+      <Opener
+        title="Everything else"
+        detail={@folded.size.with_noun("smaller change", "smaller changes")}
+        cents={@folded_cents}
+        scale={@scale}
+      >
+        <ul class="folded">
+          for row in @folded { <ReasonRow reason={row} scale={@scale}/> }
+        </ul>
+      </Opener>
     }
   </ul>
+}
+
+fn scale_for(amounts: [Int]) -> Scale {
+  deepest_fall = max(0, -(amounts.min() else 0))
+  Scale { deepest_fall, span: deepest_fall + max(0, amounts.max() else 0) }
+}
+
+view ReasonRow(reason: Reason, scale: Scale) {
+  <Opener
+    title={reason.title}
+    detail={reason.detail}
+    cents={reason.change.cents}
+    kind={reason.kind}
+    scale={scale}
+  >
+    <ul class="behind" aria-label="Charges behind {reason.title}">
+      for charge in reason.change.charges {
+        <li>
+          <button
+            class="link"
+            aria-label="Trace {charge.item}, behind {reason.title}"
+            on.click={open_trace(charge.item)}
+          >
+            {charge.item}
+          </button>
+          <Amount cents={charge.cents}/>
+        </li>
+      }
+    </ul>
+  </Opener>
+}
+
+// A row with its bar, which opens to what it's made of.
+view Opener(
+  title: Str,
+  detail: Str,
+  cents: Int,
+  scale: Scale,
+  children: view(),
+  kind: Kind? = none,
+) {
+  <li>
+    <details>
+      <summary>
+        <div class="about">
+          <Icon class="arrow" name={icons.chevron_right}/><b>{title}</b><small>{detail}</small>
+        </div>
+        <span class="track">
+          <i class="zero" style.left="{percent_of(scale.deepest_fall, scale.span)}%"></i>
+          <i
+            class="swing kind-{kind?.name else "none"}"
+            style.left="{percent_of(scale.deepest_fall + min(0, cents), scale.span)}%"
+            style.width="{percent_of(cents.abs(), scale.span)}%"
+          ></i>
+        </span>
+        <strong><Amount cents={cents}/></strong>
+      </summary>
+      children()
+    </details>
+  </li>
 }
 
 view OutageNote(earlier: Period) {
@@ -97,22 +168,11 @@ fn heading(cents: Int) -> Text {
   "Why it {if cents > 0 { "grew" } else { "fell" }} by {dollars(cents.abs())}"
 }
 
-fn list_reasons(found: Explanation, earlier: Period) -> List<Reason> {
-  shown = min(most_drivers, found.drivers.size)
-  var rows = found.drivers[..shown].map(driver => describe(driver, earlier))
+// Lists the calendar and the first `count` drivers, from the largest rise to the deepest fall.
+fn list_reasons(found: Explanation, earlier: Period, count: Int) -> List<Reason> {
+  var rows = found.drivers[..count].map(driver => describe(driver, earlier))
   if found.calendar.cents != 0 { rows.push(calendar_reason(found, earlier)) }
-  rows.sort_by(row => -row.change)
-
-  rest = found.drivers[shown..]
-  if not rest.is_empty() {
-    rows.push(Reason {
-      title: "Everything else",
-      detail: rest.size.with_noun("smaller change", "smaller changes"),
-      change: rest.sum(driver => driver.change.cents),
-    })
-  }
-
-  rows
+  rows.sorted_by(row => -row.change.cents)
 }
 
 fn calendar_reason(found: Explanation, earlier: Period) -> Reason {
@@ -120,7 +180,7 @@ fn calendar_reason(found: Explanation, earlier: Period) -> Reason {
   Reason {
     title: if days > earlier_days { "A longer month" } else { "A shorter month" },
     detail: "{days} days against {earlier_days}, at {earlier.label()}’s daily rate",
-    change: found.calendar.cents,
+    change: found.calendar,
   }
 }
 
@@ -130,12 +190,7 @@ fn describe(driver: Driver, earlier: Period) -> Reason {
     for note in meter_notes(platform, earlier) { detail.add(" · {note}") }
   }
 
-  Reason {
-    title: title(driver.cause),
-    detail,
-    change: driver.change.cents,
-    kind: driver.cause.kind,
-  }
+  Reason { title: title(driver.cause), detail, change: driver.change, kind: driver.cause.kind }
 }
 
 fn daily(cents: Int, period: Period) -> Text {

@@ -18,7 +18,24 @@ import ./bars { StackedBar, percent_of }
 data RouteRow { route: Text, payer: Text, kind: Kind, how: Text, cents: Int }
 pub RouteRow is fields.Fields
 
-pub view TraceSheet(item: Str, on.close) {
+var opened: Text? = none
+
+pub fn open_trace(item: Str) { @opened = item }
+
+pub view OpenTrace() {
+  // Back can change the page under the sheet, to one that doesn't have its charge or its day.
+  task close_when_page_changes {
+    restart on state.sample, state.period, state.filters
+
+    @opened = none
+  }
+
+  if @opened is some(item) {
+    <TraceSheet key={item} item={item} on.close={@opened = none}/>
+  }
+}
+
+view TraceSheet(item: Str, on.close) {
   var day: Day? = none
   live entries = entries_for(state.books, item, state.period)
   live chosen = @entries.filter(it => @day is none or it.charge.origin.day == @day)
@@ -99,7 +116,13 @@ view Routes(entries: [Entry]) {
   <data_table.Table
     table={@table}
     label="Routes"
-    empty="None of this day’s charge matches your filters."
+    empty={
+      if entries.size == 1 {
+        "None of this day’s charge matches your filters."
+      } else {
+        "None of this charge matches your filters in {state.period.label()}."
+      }
+    }
     style.max-height="max(16rem, 100dvh - 21rem)"
   >
     view cell(row, field) {
