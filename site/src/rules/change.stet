@@ -15,7 +15,7 @@ pub data Cause { kind: Kind?, source: Source }
 pub data Driver { key cause: Cause, before: Int, now: Int, change: Change }
 
 // `calendar` is what the extra or missing days cost, at the earlier period's daily rates.
-pub data Explanation { calendar: Change, drivers: List<Driver> }
+pub data Explanation { periods: Periods, calendar: Change, drivers: List<Driver> }
 
 // What one charge cost for one cause.
 data Line { cause: Cause, cost: Cost }
@@ -49,6 +49,7 @@ pub fn explain(books: Ledger, earlier: Period, later: Period, filters: Filter) -
   periods = Periods { earlier, later }
   lines = list_lines(books, periods, filters)
   Explanation {
+    periods,
     calendar: periods.extra_days(lines.map(line => line.cost)),
     drivers: find_drivers(lines, periods),
   }

@@ -1,26 +1,22 @@
 import icons { Icon }
-import ../rules/calendar { Period }
-import ../rules/change { Cause, Driver, Explanation, Outage, outages_behind }
-import ../rules/company { Platform }
-import ../rules/comparison { Change }
+import ../answer { Reason, driver_reasons, heading, in_order, outage_note, standing_reasons }
+import ../rules/change { Explanation, outages_behind }
 import ../rules/share { Kind }
 import ../state
-import ../wording { dollars, percent, signed_dollars, subject }
+import ../wording { subject }
 import ./amount { Amount }
 import ./bars { percent_of }
 import ./trace_sheet { open_trace }
 
 const most_drivers = 8
 
-data Reason { key title: Text, detail: Text, change: Change, kind: Kind? = none }
-
 // The bars share a scale, which runs for `span` cents from the deepest fall.
 data Scale { deepest_fall: Int, span: Int }
 
 pub view Reasons() {
   <section class="panel reasons" id="reasons" tabindex="-1">
-    if state.period.previous() is some(earlier) and state.explanation is some(found) {
-      <ReasonList found={found} earlier={earlier}/>
+    if state.explanation is some(found) {
+      <ReasonList found={found}/>
     } else {
       <h2>"Why it changed"</h2>
       <p class="empty">"The bill begins here, so there’s nothing earlier to compare with."</p>
@@ -30,14 +26,8 @@ pub view Reasons() {
 
 // One line for the summary, with the largest reason in the direction that the total moved.
 pub view MainReason() {
-  earlier = state.period.previous() else return
   found = state.explanation else return
-  candidates = found.drivers.map(it => Reason {
-    title: title(it.cause),
-    detail: "",
-    change: it.change,
-  }) + [calendar_reason(found, earlier)]
-
+  candidates = driver_reasons(found, state.books.bill, state.filters) + standing_reasons(found)
   main = candidates
       .filter(it => it.change.cents * found.total() > 0)
       .max_by(it => it.change.cents.abs())
@@ -56,20 +46,24 @@ fn go_to_reasons() {
   Window.scroll_to("reasons")
 }
 
-view ReasonList(found: Explanation, earlier: Period) {
-  live shown = min(most_drivers, found.drivers.size)
-  live rows = list_reasons(found, earlier, @shown)
-  live folded = found.drivers[@shown..].map(driver => describe(driver, earlier))
+view ReasonList(found: Explanation) {
+  live drivers = driver_reasons(found, state.books.bill, state.filters)
+  live shown = min(most_drivers, @drivers.size)
+  live rows = in_order(@drivers[..@shown] + standing_reasons(found))
+  live folded = @drivers[@shown..]
+  live outages = outages_behind(state.books, [found.periods.earlier, state.period], state.filters)
   live folded_cents = @folded.sum(row => row.change.cents)
   live scale = scale_for((@rows + @folded).map(row => row.change.cents) + [@folded_cents])
 
   <hgroup>
     <h2>{heading(found.total())}</h2>
     <p>
-      "{subject(state.filters)}, from {earlier.label()} to {state.period.label()}. The reasons add up to the change."
+      "{subject(state.filters)}, from {found.periods.earlier.label()} to {state.period.label()}. The reasons add up to the change."
     </p>
   </hgroup>
-  <OutageNote earlier={earlier}/>
+  if outage_note(@outages) is some(note) {
+    <p class="note kind-unassigned"><i class="swatch"></i>" {note}"</p>
+  }
   if @rows.is_empty() { <p class="empty">"Nothing rose or fell."</p> }
   <ul class="reason-list">
     for row in @rows { <ReasonRow reason={row} scale={@scale}/> }
@@ -146,84 +140,4 @@ view Opener(
       children()
     </details>
   </li>
-}
-
-view OutageNote(earlier: Period) {
-  live outages = outages_behind(state.books, [earlier, state.period], state.filters)
-
-  if @outages.is_empty() { return }
-  <p class="note kind-unassigned">
-    <i class="swatch"></i>" {@outages.map(outage_sentence).join(" ")} "
-    "Costs that reach an unmetered platform go to no team, so teams get less from other platforms too."
-  </p>
-}
-
-fn outage_sentence(outage: Outage) -> Text {
-  days = outage.days.with_noun("day", "days")
-  "{outage.platform.label} was unmetered for {days} in {outage.period.label()}."
-}
-
-fn heading(cents: Int) -> Text {
-  if cents == 0 { return "Why it stayed the same" }
-  "Why it {if cents > 0 { "grew" } else { "fell" }} by {dollars(cents.abs())}"
-}
-
-// Lists the calendar and the first `count` drivers, from the largest rise to the deepest fall.
-fn list_reasons(found: Explanation, earlier: Period, count: Int) -> List<Reason> {
-  var rows = found.drivers[..count].map(driver => describe(driver, earlier))
-  if found.calendar.cents != 0 { rows.push(calendar_reason(found, earlier)) }
-  rows.sorted_by(row => -row.change.cents)
-}
-
-fn calendar_reason(found: Explanation, earlier: Period) -> Reason {
-  (days, earlier_days) = (state.period.length(), earlier.length())
-  Reason {
-    title: if days > earlier_days { "A longer month" } else { "A shorter month" },
-    detail: "{days} days against {earlier_days}, at {earlier.label()}’s daily rate",
-    change: found.calendar,
-  }
-}
-
-fn describe(driver: Driver, earlier: Period) -> Reason {
-  var detail = "{daily(driver.before, earlier)} → {daily(driver.now, state.period)} a day"
-  if driver.cause.source is :platform(platform) {
-    for note in meter_notes(platform, earlier) { detail.add(" · {note}") }
-  }
-
-  Reason { title: title(driver.cause), detail, change: driver.change, kind: driver.cause.kind }
-}
-
-fn daily(cents: Int, period: Period) -> Text {
-  dollars((cents + period.length() / 2) / period.length())
-}
-
-fn title(cause: Cause) -> Text {
-  match (cause.kind, cause.source) {
-    (some(:unassigned), :platform(platform)) => "Unassigned at {platform.label}"
-    (_, :platform(platform)) => "Inherited from {platform.label}"
-    (some(:unassigned), :item(name)) => "{name}, with no owner"
-    (some(:unused), :item(name)) => "{name}, left idle"
-    (_, :item(name)) => name
-  }
-}
-
-// An inherited cost also moves when others use less, or while a meter is out.
-fn meter_notes(platform: Platform, earlier: Period) -> List<Text> {
-  periods = [earlier, state.period]
-  var notes = List<Text>()
-  if state.filters.choice(:payer) is some(:payer(:team(team))) {
-    parts = periods.map(period => state.books.bill.part_of_usage(platform, :team(team), period))
-    notes.push(
-      "{parts.map(((used, all)) => percent(used, all)).join(" → ")} of its {platform.unit}"
-    )
-  }
-
-  for period in periods {
-    days = state.books.bill.unmetered_days(platform, period).size
-    if days > 0 {
-      notes.push("unmetered for {days.with_noun("day", "days")} in {period.label()}")
-    }
-  }
-
-  notes
 }

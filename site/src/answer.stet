@@ -1,0 +1,100 @@
+// Puts the explanation of a change into words.
+import ./rules/bill { Bill }
+import ./rules/calendar { Period }
+import ./rules/change { Cause, Driver, Explanation, Outage }
+import ./rules/company { Platform }
+import ./rules/comparison { Change, Periods }
+import ./rules/filter { Filter }
+import ./rules/share { Kind }
+import ./wording { dollars, percent }
+
+pub data Reason { key title: Text, detail: Text, change: Change, kind: Kind? = none }
+
+pub fn outage_note(outages: [Outage]) -> Text? {
+  if outages.is_empty() { return none }
+  outages.map(outage_sentence).join(" ")
+    + " Costs that reach an unmetered platform go to no team, so teams get less from other platforms too."
+}
+
+fn outage_sentence(outage: Outage) -> Text {
+  days = outage.days.with_noun("day", "days")
+  "{outage.platform.label} was unmetered for {days} in {outage.period.label()}."
+}
+
+pub fn heading(cents: Int) -> Text {
+  if cents == 0 { return "Why it stayed the same" }
+  "Why it {if cents > 0 { "grew" } else { "fell" }} by {dollars(cents.abs())}"
+}
+
+// The reasons for charges and platforms, with those that a short list should keep first.
+pub fn driver_reasons(found: Explanation, original: Bill, filters: Filter) -> List<Reason> {
+  found.drivers.map(driver => describe(driver, found.periods, original, filters))
+}
+
+// The reasons that are listed however small they are.
+pub fn standing_reasons(found: Explanation) -> List<Reason> {
+  [calendar_reason(found)].filter(reason => reason.change.cents != 0)
+}
+
+// From the largest rise to the deepest fall.
+pub fn in_order(reasons: [Reason]) -> List<Reason> { reasons.sorted_by(it => -it.change.cents) }
+
+fn calendar_reason(found: Explanation) -> Reason {
+  earlier = found.periods.earlier
+  (days, earlier_days) = (found.periods.later.length(), earlier.length())
+  Reason {
+    title: if days > earlier_days { "A longer month" } else { "A shorter month" },
+    detail: "{days} days against {earlier_days}, at {earlier.label()}’s daily rate",
+    change: found.calendar,
+  }
+}
+
+fn describe(driver: Driver, periods: Periods, original: Bill, filters: Filter) -> Reason {
+  var detail = "{daily(driver.before, periods.earlier)} → {daily(driver.now, periods.later)} a day"
+  if driver.cause.source is :platform(platform) {
+    for note in meter_notes(platform, [periods.earlier, periods.later], original, filters) {
+      detail.add(" · {note}")
+    }
+  }
+
+  Reason { title: title(driver.cause), detail, change: driver.change, kind: driver.cause.kind }
+}
+
+fn daily(cents: Int, period: Period) -> Text {
+  dollars((cents + period.length() / 2) / period.length())
+}
+
+fn title(cause: Cause) -> Text {
+  match (cause.kind, cause.source) {
+    (some(:unassigned), :platform(platform)) => "Unassigned at {platform.label}"
+    (_, :platform(platform)) => "Inherited from {platform.label}"
+    (some(:unassigned), :item(name)) => "{name}, with no owner"
+    (some(:unused), :item(name)) => "{name}, left idle"
+    (_, :item(name)) => name
+  }
+}
+
+// An inherited cost also moves when others use less, or while a meter is out.
+fn meter_notes(
+  platform: Platform,
+  periods: [Period],
+  original: Bill,
+  filters: Filter,
+) -> List<Text> {
+  var notes = List<Text>()
+  if filters.choice(:payer) is some(:payer(:team(team))) {
+    parts = periods.map(period => original.part_of_usage(platform, :team(team), period))
+    notes.push(
+      "{parts.map(((used, all)) => percent(used, all)).join(" → ")} of its {platform.unit}"
+    )
+  }
+
+  for period in periods {
+    days = original.unmetered_days(platform, period).size
+    if days > 0 {
+      notes.push("unmetered for {days.with_noun("day", "days")} in {period.label()}")
+    }
+  }
+
+  notes
+}
