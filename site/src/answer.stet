@@ -8,7 +8,13 @@ import ./rules/filter { Filter }
 import ./rules/share { Kind }
 import ./wording { dollars, percent }
 
-pub data Reason { key title: Text, detail: Text, change: Change, kind: Kind? = none }
+pub data Reason {
+  key title: Text,
+  detail: Text,
+  change: Change,
+  kind: Kind? = none,
+  is_estimate: Bool = false,
+}
 
 pub fn outage_note(outages: [Outage]) -> Text? {
   if outages.is_empty() { return none }
@@ -33,7 +39,18 @@ pub fn driver_reasons(found: Explanation, original: Bill, filters: Filter) -> Li
 
 // The reasons that are listed however small they are.
 pub fn standing_reasons(found: Explanation) -> List<Reason> {
-  [calendar_reason(found)].filter(reason => reason.change.cents != 0)
+  var reasons: List<Reason> = [calendar_reason(found)]
+  if found.outages is some(change) {
+    reasons.push(Reason {
+      title: "Meter outages",
+      detail: "What’s left after comparing charges and platforms as if no meter had been out",
+      change,
+      kind: :unassigned,
+      is_estimate: true,
+    })
+  }
+
+  reasons.filter(reason => reason.change.cents != 0)
 }
 
 // From the largest rise to the deepest fall.

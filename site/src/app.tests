@@ -134,15 +134,44 @@ test "a team's lead is told why her bill grew" {
   tab = open_tab("/?bill=round&payer=search")
   expect tab.texts(css(".main-reason span")) == ["Biggest reason: Search servers, +$1,550.00."]
   expect tab.texts(css(".reasons h2")) == ["Why it grew by $1,762.00"]
-  expect tab.texts(css(".reasons b")) == [
-    "Search servers", "Reserved GPUs, left idle", "A longer month", "Inherited from Monitoring",
-    "Inherited from Kubernetes", "Reserved GPUs",
+  expect listed_reasons(tab) == [
+    "Search servers +$1,550.00", "Reserved GPUs, left idle +$930.00", "A longer month +$373.00",
+    "Meter outages −$161.00", "Reserved GPUs −$930.00",
   ]
-  expect tab.texts(css(".reasons strong"))
-    == ["+$1,550.00", "+$930.00", "+$373.00", "−$56.00", "−$105.00", "−$930.00"]
-  expect tab.texts(css(".reasons small"))[4]
-    == "$165.00 → $161.61 a day · 38% → 38% of its core-hours"
-  expect tab.texts(css(".reasons small"))[3].ends_with("unmetered for 2 days in May")
+  expect tab.texts(css(".reasons small"))[0] == "$100.00 → $150.00 a day"
+  expect tab.has_text(reason("Meter outages"), "Estimate") and tab.count(css(".estimate")) == 1
+  expect tab.texts(css(".balance b"))[1] == "$885.00"
+}
+
+test "an outage and a longer month open to their charges, whose traces have the real shares" {
+  tab = open_tab("/?bill=round&payer=checkout")
+  expect tab.texts(css(".reasons h2")) == ["Why it grew by $128.00"]
+  expect listed_reasons(tab) == ["A longer month +$387.00", "Meter outages −$259.00"]
+  tab.click(reason("A longer month"))
+  expect tab.texts(css(".behind li")) == [
+    "Orders database +$200.00",
+    "Cluster nodes +$130.00",
+    "Log storage +$37.00",
+    "Reserved GPUs +$20.00",
+  ]
+  tab.click(reason("A longer month"))
+  tab.click(reason("Meter outages"))
+  expect tab.texts(css(".behind li")) == ["Cluster nodes −$185.00", "Log storage −$74.00"]
+  tab.click("Trace Log storage, behind Meter outages")
+  expect tab.texts(css(".trace-sums b")) == ["$1,073.00", "$787.00", "$1,860.00"]
+}
+
+test "a meter that comes back is the only reason, and the biggest" {
+  tab = open_tab("/?bill=round&payer=search&period=week-24")
+  expect tab.texts(css(".reasons h2")) == ["Why it grew by $161.00"]
+  expect listed_reasons(tab) == ["Meter outages +$161.00"]
+  expect tab.texts(css(".main-reason"))
+    == ["Biggest reason: Meter outages, +$161.00. Estimate See why"]
+}
+
+test "a team's reasons follow the other filters" {
+  tab = open_tab("/?bill=round&payer=search&service=storage&period=week-23")
+  expect listed_reasons(tab) == ["Meter outages −$46.00"]
 }
 
 test "the keyboard goes on from the reasons after See why" {

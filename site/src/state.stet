@@ -1,6 +1,7 @@
 import router
 import ./rules/calendar { Period }
-import ./rules/change { explain }
+import ./rules/change { explain, explain_to_team }
+import ./rules/estimate { without_outages }
 import ./rules/filter { Facet, Filter }
 import ./rules/ledger { Ledger }
 import ./samples/invented { invent_bill }
@@ -19,8 +20,14 @@ pub live books = Ledger(match @sample {
   :round_numbers => round_numbers_bill()
 })
 
-pub live explanation =
-  @period.previous().map(earlier => explain(@books, earlier, @period, @filters))
+// This is private, so that nothing but the explanation can show it.
+live estimate = Ledger(without_outages(@books.bill))
+
+pub live explanation = @period.previous().map(earlier => if @filters.team() is none {
+  explain(@books, earlier, @period, @filters)
+} else {
+  explain_to_team(@books, @estimate, earlier, @period, @filters)
+})
 
 pub fn show_period(next: Period) { go_to(Selection { ..@chosen, period: next }) }
 

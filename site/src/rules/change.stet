@@ -14,8 +14,14 @@ pub data Cause { kind: Kind?, source: Source }
 // `change` leaves out what's due only to the periods' lengths.
 pub data Driver { key cause: Cause, before: Int, now: Int, change: Change }
 
-// `calendar` is what the extra or missing days cost, at the earlier period's daily rates.
-pub data Explanation { periods: Periods, calendar: Change, drivers: List<Driver> }
+// `calendar` is what the extra or missing days cost, at the earlier period's daily rates. If the
+// drivers compare an estimate, then `outages` is the rest of the real change.
+pub data Explanation {
+  periods: Periods,
+  calendar: Change,
+  drivers: List<Driver>,
+  outages: Change? = none,
+}
 
 // What one charge cost for one cause.
 data Line { cause: Cause, cost: Cost }
@@ -32,19 +38,12 @@ fn cause_of(part: Share, filters: Filter) -> Cause {
 }
 
 pub fn Explanation.total(self) -> Int {
-  @calendar.cents + @drivers.sum(driver => driver.change.cents)
+  @calendar.cents + @drivers.sum(driver => driver.change.cents) + (@outages?.cents else 0)
 }
 
+// This is for filters that choose no team.
 pub fn explain(books: Ledger, earlier: Period, later: Period, filters: Filter) -> Explanation {
-  claim result.total()
-    == cents_where(books.entries, later, filters) - cents_where(books.entries, earlier, filters)
-  claim is_in_proportion(
-    result.calendar.cents,
-    cents_where(books.entries, earlier, filters),
-    later.length() - earlier.length(),
-    earlier.length(),
-  )
-  claim every driver in result.drivers { is_change_of_rate(driver, earlier, later) }
+  claim accounts_for(result, books, earlier, later, filters)
 
   periods = Periods { earlier, later }
   lines = list_lines(books, periods, filters)
@@ -53,6 +52,45 @@ pub fn explain(books: Ledger, earlier: Period, later: Period, filters: Filter) -
     calendar: periods.extra_days(lines.map(line => line.cost)),
     drivers: find_drivers(lines, periods),
   }
+}
+
+// A team's drivers compare `estimate`, which is the same bill without its outages.
+pub fn explain_to_team(
+  books: Ledger,
+  estimate: Ledger,
+  earlier: Period,
+  later: Period,
+  filters: Filter,
+) -> Explanation {
+  claim accounts_for(result, books, earlier, later, filters)
+
+  periods = Periods { earlier, later }
+  real = list_lines(books, periods, filters).map(line => line.cost)
+  estimated = list_lines(estimate, periods, filters)
+  Explanation {
+    periods,
+    calendar: periods.extra_days(real),
+    drivers: find_drivers(estimated, periods),
+    outages: periods.beyond_estimate(real, estimated.map(line => line.cost)),
+  }
+}
+
+spec fn accounts_for(
+  found: Explanation,
+  books: Ledger,
+  earlier: Period,
+  later: Period,
+  filters: Filter,
+) -> Bool {
+  before = cents_where(books.entries, earlier, filters)
+  found.total() == cents_where(books.entries, later, filters) - before
+    and is_in_proportion(
+      found.calendar.cents,
+      before,
+      later.length() - earlier.length(),
+      earlier.length(),
+    )
+    and every driver in found.drivers { is_change_of_rate(driver, earlier, later) }
 }
 
 // Without its change, a cause would have cost the same each day as it did before.

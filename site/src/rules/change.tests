@@ -1,23 +1,31 @@
 import ../samples/invented { invent_bill }
 import ../samples/round_numbers { round_numbers_bill }
+import ./bill { Bill }
+import ./estimate { without_outages }
 
 const search = Filter.only(:payer(:team(:search)))
 
+fn explained(take original: Bill, later: Period, filters: Filter) -> Explanation {
+  earlier = later.previous() else panic("the period has a past")
+  explain_to_team(Ledger(original), Ledger(without_outages(original)), earlier, later, filters)
+}
+
 test "Search's May is explained by a day, its servers, its idle GPUs and the outage" {
-  found = explain(Ledger(round_numbers_bill()), :month(4), :month(5), search)
+  found = explained(round_numbers_bill(), :month(5), search)
   expect found.calendar.cents == 373_00
   expect found.drivers.map(it => (it.cause.kind, it.cause.source, it.change.cents)) == [
     (:direct, :item("Search servers"), 31 * 50_00),
     (:direct, :item("Reserved GPUs"), -31 * 30_00),
     (:unused, :item("Reserved GPUs"), 31 * 30_00),
-    (:inherited, :platform(:kubernetes), -2 * 52_50),
-    (:inherited, :platform(:monitoring), -2 * 28_00),
   ]
+  expect found.outages?.cents == -2 * (52_50 + 28_00)
 }
 
 test "a short month is put down to the calendar alone" {
-  found = explain(Ledger(round_numbers_bill()), :month(1), :month(2), search)
-  expect found.calendar.cents == -3 * 373_00 and found.drivers.is_empty()
+  found = explained(round_numbers_bill(), :month(2), search)
+  expect found.calendar.cents == -3 * 373_00
+    and found.drivers.is_empty()
+    and found.outages?.cents == 0
 }
 
 test "a cause that comes or goes is counted" {
@@ -57,6 +65,23 @@ test "each reason has the charges behind it, largest first whether they rose or 
   expect charges_of(week.drivers[0].change)
     == [("Cluster nodes", -300_00), ("Log storage", -120_00)]
   expect week.calendar.charges.is_empty()
+}
+
+// February's outage has to be stretched over March's days, which is where a cent could stray.
+test "no tagged charge is behind the outages" {
+  original = invent_bill(1)
+  tagged = Set.of(
+    original.charges
+      .filter(it => it.coverage is none and it.owner is some(:team(_)))
+      .map(it => it.origin.item)
+  )
+  found = explained(
+    original,
+    :month(3),
+    Filter.only(:payer(:team(each(:search, :discovery, :analytics)))),
+  )
+  behind = found.outages?.charges else panic("a team has an estimate")
+  expect not behind.is_empty() and not behind.any(charge => tagged.has(charge.item))
 }
 
 test "a meter that went out is an outage, and one that was never there isn't" {

@@ -4,10 +4,17 @@ import ./money { is_in_proportion, prorate }
 
 pub data Periods { earlier: Period, later: Period }
 
+// An earlier total over the later period's days, to the nearest cent.
+pub spec fn stretched(periods: Periods, cents: Int) -> Int {
+  (cents * periods.later.length() + periods.earlier.length() / 2).floor_div(
+    periods.earlier.length()
+  )
+}
+
 // Returns what an earlier cost comes to over the later period's days. `carried` is the sum of the
 // costs that were stretched before it, whose rounding it takes up. So a run of costs comes to the
 // same cents as their total does, however they're grouped.
-pub fn Periods.stretch(self, cents: Int, carried: Int = 0) -> Int {
+pub fn Periods.stretch(self, cents: Int, carried: Int) -> Int {
   claim is_in_proportion(result, cents, @later.length(), @earlier.length())
 
   (days, earlier_days) = (@later.length(), @earlier.length())
@@ -32,16 +39,20 @@ fn Change.new(take charges: List<Contribution>) -> Change {
   Change { cents: charges.sum(charge => charge.cents), charges }
 }
 
+spec fn excess(periods: Periods, costs: [Cost], carried: Int) -> Int {
+  before = costs.sum(it => it.before)
+  costs.sum(it => it.now) - (stretched(periods, carried + before) - stretched(periods, carried))
+}
+
 // How much more the costs came to than they would have at their earlier daily rates.
 pub fn Periods.change_of_rate(self, costs: [Cost], carried: Int) -> Change {
-  claim result.cents
-    == costs.sum(it => it.now) - @stretch(costs.sum(it => it.before), carried: carried)
+  claim result.cents == excess(self, costs, carried)
 
-  var contributions = List<Contribution>(), stretched = carried
+  var contributions = List<Contribution>(), so_far = carried
   for cost in by_charge(costs) {
-    cents = cost.now - @stretch(cost.before, carried: stretched)
+    cents = cost.now - @stretch(cost.before, so_far)
     contributions.push(Contribution { item: cost.item, cents })
-    stretched += cost.before
+    so_far += cost.before
   }
 
   Change(contributions)
@@ -50,20 +61,30 @@ pub fn Periods.change_of_rate(self, costs: [Cost], carried: Int) -> Change {
 // What the extra or missing days cost, at the earlier daily rates.
 pub fn Periods.extra_days(self, costs: [Cost]) -> Change {
   spec before = costs.sum(it => it.before)
-  claim result.cents == @stretch(before) - before
+  claim result.cents == stretched(self, before) - before
 
-  var contributions = List<Contribution>(), stretched = 0
+  var contributions = List<Contribution>(), so_far = 0
   for cost in by_charge(costs) {
-    cents = @stretch(cost.before, carried: stretched) - cost.before
+    cents = @stretch(cost.before, so_far) - cost.before
     if cents != 0 { contributions.push(Contribution { item: cost.item, cents }) }
-    stretched += cost.before
+    so_far += cost.before
   }
 
   Change(contributions)
 }
 
+// The part of the real costs' change of rate that the estimated ones don't account for.
+pub fn Periods.beyond_estimate(self, real: [Cost], estimated: [Cost]) -> Change {
+  claim result.cents == excess(self, real, 0) - excess(self, estimated, 0)
+
+  // Only the differences are rounded, so a charge that's the same in both gets no stray cent.
+  gaps = real + estimated.map(it => Cost { item: it.item, before: -it.before, now: -it.now })
+  found = @change_of_rate(gaps, estimated.sum(it => it.before))
+  Change(found.charges.filter(charge => charge.cents != 0))
+}
+
 // Adds together the costs that are shares of the same charge.
-pub fn by_charge(costs: [Cost]) -> List<Cost> {
+fn by_charge(costs: [Cost]) -> List<Cost> {
   claim result.sum(it => it.before) == costs.sum(it => it.before)
   claim result.sum(it => it.now) == costs.sum(it => it.now)
 

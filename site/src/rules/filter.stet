@@ -98,6 +98,10 @@ pub fn Filter.choice(self, dimension: Dimension) -> Facet? {
   @facets.first_where(facet => facet.dimension() == dimension)
 }
 
+pub fn Filter.team(self) -> Team? {
+  if @choice(:payer) is some(:payer(:team(team))) { team } else { none }
+}
+
 pub fn Filter.without(self, dimension: Dimension) -> Filter {
   Filter { facets: @facets.filter(facet => facet.dimension() != dimension) }
 }

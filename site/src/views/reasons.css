@@ -31,6 +31,7 @@ details[open] > summary .arrow { rotate: 90deg; }
 
 b { font-weight: 600; }
 small { display: block; color: var(--muted-foreground); font-size: 0.78rem; }
+.estimate { font-style: normal; }
 strong { text-align: end; }
 
 .track { position: relative; height: 1.1rem; }

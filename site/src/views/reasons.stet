@@ -37,8 +37,13 @@ pub view MainReason() {
     <span>
       "Biggest reason: " <b>{main.title}</b>", " <Amount cents={main.change.cents}/>"."
     </span>" "
+    if main.is_estimate { <EstimateMark/>" " }
     <button class="link" on.click={go_to_reasons()}>"See why"</button>
   </p>
+}
+
+view EstimateMark() {
+  <em class="badge estimate">"Estimate"</em>
 }
 
 fn go_to_reasons() {
@@ -68,12 +73,11 @@ view ReasonList(found: Explanation) {
   <ul class="reason-list">
     for row in @rows { <ReasonRow reason={row} scale={@scale}/> }
     if not @folded.is_empty() {
-      <Opener
-        title="Everything else"
-        detail={@folded.size.with_noun("smaller change", "smaller changes")}
-        cents={@folded_cents}
-        scale={@scale}
-      >
+      <Opener cents={@folded_cents} scale={@scale}>
+        view about() {
+          <b>"Everything else"</b>
+          <small>{@folded.size.with_noun("smaller change", "smaller changes")}</small>
+        }
         <ul class="folded">
           for row in @folded { <ReasonRow reason={row} scale={@scale}/> }
         </ul>
@@ -88,13 +92,12 @@ fn scale_for(amounts: [Int]) -> Scale {
 }
 
 view ReasonRow(reason: Reason, scale: Scale) {
-  <Opener
-    title={reason.title}
-    detail={reason.detail}
-    cents={reason.change.cents}
-    kind={reason.kind}
-    scale={scale}
-  >
+  <Opener cents={reason.change.cents} kind={reason.kind} scale={scale}>
+    view about() {
+      <b>{reason.title}</b>
+      if reason.is_estimate { " " <EstimateMark/> }
+      <small>{reason.detail}</small>
+    }
     <ul class="behind" aria-label="Charges behind {reason.title}">
       for charge in reason.change.charges {
         <li>
@@ -113,19 +116,13 @@ view ReasonRow(reason: Reason, scale: Scale) {
 }
 
 // A row with its bar, which opens to what it's made of.
-view Opener(
-  title: Str,
-  detail: Str,
-  cents: Int,
-  scale: Scale,
-  children: view(),
-  kind: Kind? = none,
-) {
+view Opener(cents: Int, scale: Scale, about: view(), children: view(), kind: Kind? = none) {
   <li>
     <details>
       <summary>
         <div class="about">
-          <Icon class="arrow" name={icons.chevron_right}/><b>{title}</b><small>{detail}</small>
+          <Icon class="arrow" name={icons.chevron_right}/>
+          about()
         </div>
         <span class="track">
           <i class="zero" style.left="{percent_of(scale.deepest_fall, scale.span)}%"></i>
