@@ -2,17 +2,18 @@
 import ./rules/bill { Bill }
 import ./rules/calendar { Period }
 import ./rules/change { Cause, Driver, Explanation, Outage }
-import ./rules/company { Platform }
 import ./rules/comparison { Change, Periods }
-import ./rules/filter { Filter }
 import ./rules/share { Kind }
-import ./wording { dollars, percent }
+import ./wording { dollars, unit_price, units_a_day }
+
+pub data Part { key label: Text, cents: Int, detail: Text? = none }
 
 pub data Reason {
   key title: Text,
   detail: Text,
   change: Change,
   kind: Kind? = none,
+  parts: List<Part> = [],
   is_estimate: Bool = false,
 }
 
@@ -33,8 +34,8 @@ pub fn heading(cents: Int) -> Text {
 }
 
 // The reasons for charges and platforms, with those that a short list should keep first.
-pub fn driver_reasons(found: Explanation, original: Bill, filters: Filter) -> List<Reason> {
-  found.drivers.map(driver => describe(driver, found.periods, original, filters))
+pub fn driver_reasons(found: Explanation, original: Bill) -> List<Reason> {
+  found.drivers.map(driver => describe(driver, found.periods, original))
 }
 
 // The reasons that are listed however small they are.
@@ -66,15 +67,39 @@ fn calendar_reason(found: Explanation) -> Reason {
   }
 }
 
-fn describe(driver: Driver, periods: Periods, original: Bill, filters: Filter) -> Reason {
+fn describe(driver: Driver, periods: Periods, original: Bill) -> Reason {
   var detail = "{daily(driver.before, periods.earlier)} → {daily(driver.now, periods.later)} a day"
   if driver.cause.source is :platform(platform) {
-    for note in meter_notes(platform, [periods.earlier, periods.later], original, filters) {
-      detail.add(" · {note}")
+    for period in [periods.earlier, periods.later] {
+      days = original.unmetered_days(platform, period).size
+      if days > 0 {
+        detail.add(" · unmetered for {days.with_noun("day", "days")} in {period.label()}")
+      }
     }
   }
 
-  Reason { title: title(driver.cause), detail, change: driver.change, kind: driver.cause.kind }
+  Reason {
+    title: title(driver.cause),
+    detail,
+    change: driver.change,
+    kind: driver.cause.kind,
+    parts: describe_parts(driver, periods),
+  }
+}
+
+fn describe_parts(driver: Driver, periods: Periods) -> List<Part> {
+  match (driver.parts, driver.cause.source) {
+    (:usage(own_use, price, units), :platform(platform)) => {
+      before = units_a_day(units.before, periods.earlier.length())
+      now = units_a_day(units.now, periods.later.length())
+      prices = "{unit_price(driver.before, units.before)} → {unit_price(driver.now, units.now)}"
+      [
+        Part { label: "Own use", cents: own_use, detail: "{before} → {now} {platform.unit} a day" },
+        Part { label: "Price", cents: price, detail: "{prices} per {platform.one_unit}" },
+      ]
+    }
+    else => []
+  }
 }
 
 fn daily(cents: Int, period: Period) -> Text {
@@ -89,29 +114,4 @@ fn title(cause: Cause) -> Text {
     (some(:unused), :item(name)) => "{name}, left idle"
     (_, :item(name)) => name
   }
-}
-
-// An inherited cost also moves when others use less, or while a meter is out.
-fn meter_notes(
-  platform: Platform,
-  periods: [Period],
-  original: Bill,
-  filters: Filter,
-) -> List<Text> {
-  var notes = List<Text>()
-  if filters.choice(:payer) is some(:payer(:team(team))) {
-    parts = periods.map(period => original.part_of_usage(platform, :team(team), period))
-    notes.push(
-      "{parts.map(((used, all)) => percent(used, all)).join(" → ")} of its {platform.unit}"
-    )
-  }
-
-  for period in periods {
-    days = original.unmetered_days(platform, period).size
-    if days > 0 {
-      notes.push("unmetered for {days.with_noun("day", "days")} in {period.label()}")
-    }
-  }
-
-  notes
 }

@@ -501,24 +501,45 @@ test "pointing at a stop lights just its part of a ribbon" {
     == "M11.5 99.0 C24.75 99.0 24.75 99.0 38 99.0 V383.3 C24.75 383.3 24.75 383.3 11.5 383.3 Z"
 }
 
-test "a reason gives the team's part of the platform's usage, before and after" {
+test "a reason gives the team's units a day, before and after, with the outage filled in" {
   meters = invent_bill(1).meters
-  var parts = List<Text>()
+  var rates = List<Text>()
   for (first, last) in [(121, 150), (151, 181)] {
-    var own = 0.0, all = 0.0
+    var own = 0
     for day in first..=last {
-      for reading in (meters[day].get(:kubernetes) else []) {
-        all += F64(reading.units)
-        if reading.user == :team(:mobile) { own += F64(reading.units) }
+      for reading in (meters[day].get(:kubernetes) else meters[day - 7][:kubernetes]) {
+        if reading.user == :team(:mobile) { own += reading.units }
       }
     }
 
-    parts.push("{(100.0 * own / all).to_fixed(0)}%")
+    days = last - first + 1
+    rates.push(((own + days / 2) / days).with_commas())
   }
 
-  expect parts[0] != parts[1]
-  expect open_tab("/?payer=mobile")
-    .has_text(css(".reasons"), "· {parts.join(" → ")} of its core-hours")
+  expect rates[0] != rates[1]
+  expect open_tab("/?payer=mobile").is_visible("{rates.join(" → ")} core-hours a day")
+}
+
+// The ticket gives its figures for bill 1 to within a dollar.
+fn are_near(shown: [Text], expected: [Int]) -> Bool {
+  shown.size == expected.size
+    and List
+      .filled_by(shown.size, at => cents_in(shown[at]) - expected[at])
+      .all(it => it.abs() <= 1_00)
+}
+
+test "an inherited reason tells a team's own use from the platform's price" {
+  tab = open_tab("/?payer=checkout")
+  row = ".reason-list > :nth-last-child(2) summary"
+  expect tab.texts(css("{row} b")) == ["Inherited from Kubernetes"]
+  expect are_near(tab.texts(css("{row} .amount")), [317_40, -1_632_31, -1_314_91])
+
+  // A price is a day's cost over its units, and the own use is 171 units for 31 days at April's.
+  expect tab.texts(css("{row} small")) == [
+    "$339.65 → $297.23 a day · unmetered for 5 days in May",
+    "5,670 → 5,841 core-hours a day",
+    "$0.05991 → $0.05089 per core-hour",
+  ]
 }
 
 // rules/model.tests checks this bill's shares as native code, and here the page's own JavaScript

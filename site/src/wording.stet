@@ -17,6 +17,25 @@ pub fn rough_dollars(cents: Int) -> Text {
   if hundreds % 10 == 0 { "${hundreds / 10}k" } else { "${hundreds / 10}.{hundreds % 10}k" }
 }
 
+pub fn units_a_day(units: Int, days: Int) -> Text { fine_ratio(units, days, 0) }
+
+pub fn unit_price(cents: Int, units: Int) -> Text {
+  if units == 0 { "no price" } else { "${fine_ratio(cents, units * 100, 2)}" }
+}
+
+// Writes `amount / over` to four significant digits or more, so that a change of 1% always shows.
+fn fine_ratio(amount: Int, over: Int, least_decimals: Int) -> Text {
+  var decimals = least_decimals, scaled = amount * 10.pow(least_decimals)
+  while scaled / over < 1000 and scaled % over != 0 {
+    decimals += 1
+    scaled *= 10
+  }
+
+  (digits, one) = ((scaled + over / 2) / over, 10.pow(decimals))
+  whole = (digits / one).with_commas()
+  if decimals == 0 { whole } else { "{whole}.{(digits % one).zero_pad(decimals)}" }
+}
+
 // A part that isn't nothing, or isn't everything, is never rounded to look as if it were.
 pub fn percent(part: Int, whole: Int) -> Text {
   if part == 0 or whole == 0 { return "0%" }

@@ -35,10 +35,9 @@ pub fn Bill.meters_on(self, day: Day) -> Meters {
   @meters.get(day) else Map()
 }
 
-// Returns what one user took from a platform in a period, and what all of its users did.
-pub fn Bill.part_of_usage(self, platform: Platform, user: Owner, period: Period) -> (Int, Int) {
-  days = period.days().map(day => @meters_on(day))
-  (days.sum(it => usage(it, platform, user)), days.sum(it => total_usage(it, platform)))
+// Returns what one user took from a platform in a period.
+pub fn Bill.usage_in(self, platform: Platform, user: Owner, period: Period) -> Int {
+  period.days().sum(day => usage(@meters_on(day), platform, user))
 }
 
 pub fn Bill.unmetered_days(self, platform: Platform, period: Period) -> List<Day> {

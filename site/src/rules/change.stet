@@ -1,18 +1,32 @@
 // Explains the difference between two periods, as reasons that add up to it exactly.
+import ./bill { Bill }
 import ./calendar { Period }
-import ./company { Platform }
+import ./company { Platform, Team }
 import ./comparison { Change, Cost, Periods }
 import ./filter { Filter }
 import ./ledger { Ledger, cents_where }
-import ./money { is_in_proportion }
+import ./money { is_in_proportion, prorate }
 import ./share { Kind, Share }
 
 // A team knows an inherited cost by the platform that it came from, and any other by its own name.
 pub type Source = item(Text) | platform(Platform)
 pub data Cause { kind: Kind?, source: Source }
 
+// What a team used of a platform in each period.
+pub data Units { before: Int, now: Int }
+
+// How a team's reason divides, if it does.
+pub type Parts = whole | usage(own_use: Int, price: Int, units: Units)
+
 // `change` leaves out what's due only to the periods' lengths.
-pub data Driver { key cause: Cause, before: Int, now: Int, change: Change }
+pub type Driver {
+  pub readonly cause: Cause,
+  pub readonly before: Int,
+  pub readonly now: Int,
+  pub readonly change: Change,
+  pub readonly parts: Parts,
+}
+  claim if @parts is :usage(own_use, price, _) { own_use + price == @change.cents }
 
 // `calendar` is what the extra or missing days cost, at the earlier period's daily rates. If the
 // drivers compare an estimate, then `outages` is the rest of the real change.
@@ -50,7 +64,7 @@ pub fn explain(books: Ledger, earlier: Period, later: Period, filters: Filter) -
   Explanation {
     periods,
     calendar: periods.extra_days(lines.map(line => line.cost)),
-    drivers: find_drivers(lines, periods),
+    drivers: find_drivers(lines, periods, books.bill, none),
   }
 }
 
@@ -70,7 +84,7 @@ pub fn explain_to_team(
   Explanation {
     periods,
     calendar: periods.extra_days(real),
-    drivers: find_drivers(estimated, periods),
+    drivers: find_drivers(estimated, periods, estimate.bill, filters.team()),
     outages: periods.beyond_estimate(real, estimated.map(line => line.cost)),
   }
 }
@@ -114,8 +128,8 @@ fn list_lines(books: Ledger, periods: Periods, filters: Filter) -> List<Line> {
     + now.map(((cause, item), cents) => Line { cause, cost: Cost { item, now: cents } })
 }
 
-// The drivers come largest first, whether they rose or fell.
-fn find_drivers(lines: [Line], periods: Periods) -> List<Driver> {
+// The drivers come heaviest first.
+fn find_drivers(lines: [Line], periods: Periods, metered: Bill, team: Team?) -> List<Driver> {
   var by_cause = Map<Cause, List<Cost>>()
   for line in lines { by_cause.get_or_insert(line.cause, []).push(line.cost) }
 
@@ -123,12 +137,46 @@ fn find_drivers(lines: [Line], periods: Periods) -> List<Driver> {
   for cause, costs in by_cause {
     (before, now) = (costs.sum(it => it.before), costs.sum(it => it.now))
     change = periods.change_of_rate(costs, carried)
-    if change.cents != 0 { drivers.push(Driver { cause, before, now, change }) }
+    parts: Parts = match (cause.source, team) {
+      (:platform(platform), some(user)) =>
+        use_and_price(change.cents, before, units_used(metered, platform, user, periods), periods)
+      else => :whole
+    }
+
+    driver = Driver { cause, before, now, change, parts }
+    if driver.weight() != 0 { drivers.push(driver) }
     carried += before
   }
 
-  drivers.sort_by(driver => -driver.change.cents.abs())
+  drivers.sort_by(driver => -driver.weight())
   drivers
+}
+
+// Parts that cancel still matter, so a driver weighs as much as its whole or its largest part.
+fn Driver.weight(self) -> Int {
+  largest_part = match @parts {
+    :whole => 0
+    :usage(own_use, price, _) => max(own_use.abs(), price.abs())
+  }
+
+  max(@change.cents.abs(), largest_part)
+}
+
+fn units_used(metered: Bill, platform: Platform, team: Team, periods: Periods) -> Units {
+  Units {
+    before: metered.usage_in(platform, :team(team), periods.earlier),
+    now: metered.usage_in(platform, :team(team), periods.later),
+  }
+}
+
+fn use_and_price(change: Int, earlier_cost: Int, units: Units, periods: Periods) -> Parts {
+  if units.before == 0 { return :usage(change, 0, units) }
+
+  // The extra units are kept multiplied by the earlier days, so that there's only one rounding.
+  (days, earlier_days) = (periods.later.length(), periods.earlier.length())
+  extra_units = units.now * earlier_days - units.before * days
+  own_use = prorate(earlier_cost, extra_units, units.before * earlier_days)
+  :usage(own_use, change - own_use, units)
 }
 
 pub data Outage { platform: Platform, period: Period, days: Int }

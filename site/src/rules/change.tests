@@ -1,7 +1,9 @@
 import ../samples/invented { invent_bill }
 import ../samples/round_numbers { round_numbers_bill }
-import ./bill { Bill }
+import ./bill { Charge, Origin }
+import ./company { Owner }
 import ./estimate { without_outages }
+import ./helpers { meters_of }
 
 const search = Filter.only(:payer(:team(:search)))
 
@@ -82,6 +84,53 @@ test "no tagged charge is behind the outages" {
   )
   behind = found.outages?.charges else panic("a team has an estimate")
   expect not behind.is_empty() and not behind.any(charge => tagged.has(charge.item))
+}
+
+fn team_filter(team: Team) -> Filter { Filter.only(:payer(:team(team))) }
+
+// A period, the platform's cost on each of its days, and each team's units a day.
+type Stretch = (Period, Size, List<(Team, Size)>)
+
+fn one_platform(stretches: [Stretch]) -> Bill {
+  var made = Bill { charges: [], meters: Map() }
+  for (period, cents, users) in stretches {
+    for day in period.days() {
+      origin = Origin { day, item: "Nodes", service: :compute }
+      made.charges.push(Charge { origin, cents, owner: :platform(:kubernetes) })
+      made.meters[day] =
+        meters_of(users.map(((team, units)) => (Platform.kubernetes, Owner.team(team), units)))
+    }
+  }
+
+  made
+}
+
+// Lists each inherited reason's whole, own use and price.
+fn inherited(original: Bill, later: Period, team: Team) -> List<(Int, Int, Int)> {
+  explained(original, later, team_filter(team)).drivers.filter_map(driver => {
+    :usage(own_use, price, _) = driver.parts else return none
+    some((driver.change.cents, own_use, price))
+  })
+}
+
+test "an inherited reason divides into own use and price" {
+  original = one_platform([
+    (:week(0), 100_00, [(:search, 10), (:checkout, 40)]),
+    (:week(1), 150_00, [(:search, 20), (:checkout, 30), (:mobile, 10)]),
+  ])
+  expect inherited(original, :week(1), :search) == [(210_00, 140_00, 70_00)]
+  expect inherited(original, :week(1), :checkout) == [(-35_00, -140_00, 105_00)]
+  expect inherited(original, :week(1), :mobile) == [(175_00, 175_00, 0)]
+}
+
+test "own use goes by units a day, and a reason whose parts cancel is kept" {
+  original = one_platform([
+    (:month(2), 120_00, [(:search, 10), (:checkout, 40), (:mobile, 10)]),
+    (:month(3), 120_00, [(:search, 10), (:checkout, 20)]),
+  ])
+  expect inherited(original, :month(3), :search) == [(31 * 20_00, 0, 31 * 20_00)]
+  expect inherited(original, :month(3), :checkout) == [(0, -31 * 40_00, 31 * 40_00)]
+  expect inherited(original, :month(3), :mobile) == [(-31 * 20_00, -31 * 20_00, 0)]
 }
 
 test "a meter that went out is an outage, and one that was never there isn't" {

@@ -10,12 +10,12 @@ pub table Team | label: Str {
 }
 
 // A shared service, which teams and other platforms use. Its meter counts in `unit`.
-pub table Platform | label: Str   | unit: Str {
-  kubernetes       | "Kubernetes" | "core-hours"
-  data_lake        | "Data lake"  | "GB scanned"
-  monitoring       | "Monitoring" | "GB ingested"
-  build_farm       | "Build farm" | "build minutes"
-  legacy_vpn       | "Legacy VPN" | "sessions"
+pub table Platform | label: Str   | unit: Str       | one_unit: Str {
+  kubernetes       | "Kubernetes" | "core-hours"    | "core-hour"
+  data_lake        | "Data lake"  | "GB scanned"    | "GB"
+  monitoring       | "Monitoring" | "GB ingested"   | "GB"
+  build_farm       | "Build farm" | "build minutes" | "build minute"
+  legacy_vpn       | "Legacy VPN" | "sessions"      | "session"
 }
 
 // What the cloud provider bills for. A prepaid service is a commitment that's bought for a year.

@@ -27,7 +27,7 @@ pub view Reasons() {
 // One line for the summary, with the largest reason in the direction that the total moved.
 pub view MainReason() {
   found = state.explanation else return
-  candidates = driver_reasons(found, state.books.bill, state.filters) + standing_reasons(found)
+  candidates = driver_reasons(found, state.books.bill) + standing_reasons(found)
   main = candidates
       .filter(it => it.change.cents * found.total() > 0)
       .max_by(it => it.change.cents.abs())
@@ -52,7 +52,7 @@ fn go_to_reasons() {
 }
 
 view ReasonList(found: Explanation) {
-  live drivers = driver_reasons(found, state.books.bill, state.filters)
+  live drivers = driver_reasons(found, state.books.bill)
   live shown = min(most_drivers, @drivers.size)
   live rows = in_order(@drivers[..@shown] + standing_reasons(found))
   live folded = @drivers[@shown..]
@@ -97,6 +97,12 @@ view ReasonRow(reason: Reason, scale: Scale) {
       <b>{reason.title}</b>
       if reason.is_estimate { " " <EstimateMark/> }
       <small>{reason.detail}</small>
+      for part in reason.parts {
+        <span class="part">
+          <span>"{part.label} " <Amount cents={part.cents}/></span>
+          if part.detail is some(detail) { <small>{detail}</small> }
+        </span>
+      }
     }
     <ul class="behind" aria-label="Charges behind {reason.title}">
       for charge in reason.change.charges {
