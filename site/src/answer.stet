@@ -82,9 +82,15 @@ fn describe(driver: Driver, periods: Periods, original: Bill) -> Reason {
     title: title(driver.cause),
     detail,
     change: driver.change,
-    kind: driver.cause.kind,
+    kind: main_kind(driver),
     parts: describe_parts(driver, periods),
   }
+}
+
+// A team's own plan is of two kinds, and takes the color of the one that moved more.
+fn main_kind(driver: Driver) -> Kind? {
+  :hours(drawn, idle) = driver.parts else return driver.cause.kind
+  if drawn.abs() > idle.abs() { :direct } else { :unused }
 }
 
 fn describe_parts(driver: Driver, periods: Periods) -> List<Part> {
@@ -98,6 +104,10 @@ fn describe_parts(driver: Driver, periods: Periods) -> List<Part> {
         Part { label: "Price", cents: price, detail: "{prices} per {platform.one_unit}" },
       ]
     }
+    (:hours(drawn, idle), _) => [
+      Part { label: "Drawn", cents: drawn },
+      Part { label: "Idle", cents: idle },
+    ]
     else => []
   }
 }
@@ -112,6 +122,6 @@ fn title(cause: Cause) -> Text {
     (_, :platform(platform)) => "Inherited from {platform.label}"
     (some(:unassigned), :item(name)) => "{name}, with no owner"
     (some(:unused), :item(name)) => "{name}, left idle"
-    (_, :item(name)) => name
+    (_, :item(name) | :own_plan(name)) => name
   }
 }

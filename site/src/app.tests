@@ -135,9 +135,12 @@ test "a team's lead is told why her bill grew" {
   expect tab.texts(css(".main-reason span")) == ["Biggest reason: Search servers, +$1,550.00."]
   expect tab.texts(css(".reasons h2")) == ["Why it grew by $1,762.00"]
   expect listed_reasons(tab) == [
-    "Search servers +$1,550.00", "Reserved GPUs, left idle +$930.00", "A longer month +$373.00",
-    "Meter outages −$161.00", "Reserved GPUs −$930.00",
+    "Search servers +$1,550.00",
+    "A longer month +$373.00",
+    "Reserved GPUs $0.00",
+    "Meter outages −$161.00",
   ]
+  expect tab.texts(css(".part")) == ["Drawn −$930.00", "Idle +$930.00"]
   expect tab.texts(css(".reasons small"))[0] == "$100.00 → $150.00 a day"
   expect tab.has_text(reason("Meter outages"), "Estimate") and tab.count(css(".estimate")) == 1
   expect tab.texts(css(".balance b"))[1] == "$885.00"
@@ -172,6 +175,11 @@ test "a meter that comes back is the only reason, and the biggest" {
 test "a team's reasons follow the other filters" {
   tab = open_tab("/?bill=round&payer=search&service=storage&period=week-23")
   expect listed_reasons(tab) == ["Meter outages −$46.00"]
+
+  tab.visit("/?bill=round&payer=search&kind=unused-prepaid")
+  expect tab.texts(css(".reasons h2")) == ["Why it grew by $950.00"]
+  expect listed_reasons(tab) == ["Reserved GPUs +$930.00", "A longer month +$20.00"]
+  expect tab.texts(css(".part")) == ["Drawn $0.00", "Idle +$930.00"]
 }
 
 test "the keyboard goes on from the reasons after See why" {
@@ -484,9 +492,9 @@ test "the lists' bars are as long as their amounts" {
   expect tab.attribute(css(".by-payer .kind-unassigned"), "style") == "flex-basis: 6.83%;"
   expect tab.attribute(css(".charges .kind-unused"), "style") == "flex-basis: 30.07%;"
 
-  // The reasons run from −$930 to +$1,550, which puts zero 37.5% of the way along.
-  expect tab.attribute(css("li:first-child .swing"), "style") == "left: 37.5%; width: 62.5%;"
-  expect tab.attribute(css("li:last-child .swing"), "style") == "left: 0%; width: 37.5%;"
+  // The reasons run from −$161 to +$1,550, which puts zero 9.41% of the way along.
+  expect tab.attribute(css("li:first-child .swing"), "style") == "left: 9.41%; width: 90.59%;"
+  expect tab.attribute(css("li:last-child .swing"), "style") == "left: 0%; width: 9.41%;"
 
   // Search pays $170 of the nodes' $300 a day.
   tab.click("Trace Cluster nodes")

@@ -40,6 +40,15 @@ pub fn Bill.usage_in(self, platform: Platform, user: Owner, period: Period) -> I
   period.days().sum(day => usage(@meters_on(day), platform, user))
 }
 
+pub fn Bill.plans_bought_by(self, buyer: Owner) -> Set<Text> {
+  var names = Set<Text>()
+  for charge in @charges {
+    if charge.coverage is not none and charge.owner == buyer { names.add(charge.origin.item) }
+  }
+
+  names
+}
+
 pub fn Bill.unmetered_days(self, platform: Platform, period: Period) -> List<Day> {
   period.days().filter(day => total_usage(@meters_on(day), platform) == 0)
 }

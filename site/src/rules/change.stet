@@ -9,14 +9,17 @@ import ./money { is_in_proportion, prorate }
 import ./share { Kind, Share }
 
 // A team knows an inherited cost by the platform that it came from, and any other by its own name.
-pub type Source = item(Text) | platform(Platform)
+pub type Source = item(Text) | platform(Platform) | own_plan(Text)
 pub data Cause { kind: Kind?, source: Source }
 
 // What a team used of a platform in each period.
 pub data Units { before: Int, now: Int }
 
 // How a team's reason divides, if it does.
-pub type Parts = whole | usage(own_use: Int, price: Int, units: Units)
+pub type Parts =
+  | whole
+  | usage(own_use: Int, price: Int, units: Units)
+  | hours(drawn: Int, idle: Int)
 
 // `change` leaves out what's due only to the periods' lengths.
 pub type Driver {
@@ -27,6 +30,7 @@ pub type Driver {
   pub readonly parts: Parts,
 }
   claim if @parts is :usage(own_use, price, _) { own_use + price == @change.cents }
+  claim if @parts is :hours(drawn, idle) { drawn + idle == @change.cents }
 
 // `calendar` is what the extra or missing days cost, at the earlier period's daily rates. If the
 // drivers compare an estimate, then `outages` is the rest of the real change.
@@ -38,15 +42,19 @@ pub data Explanation {
 }
 
 // What one charge cost for one cause.
-data Line { cause: Cause, cost: Cost }
+data Line { cause: Cause, is_unused: Bool, cost: Cost }
 
-fn cause_of(part: Share, filters: Filter) -> Cause {
+fn cause_of(part: Share, filters: Filter, own_plans: Set<Text>) -> Cause {
   // A cost that moves between kinds or teams doesn't change the company's bill, so it's no reason.
   if filters.choice(:payer) is none { return Cause { kind: none, source: :item(part.origin.item) } }
 
   kind = part.kind()
   match part.route {
     :shared(_, last, _) if kind != :unused => Cause { kind, source: :platform(last) }
+    :direct(_) if own_plans.has(part.origin.item) => Cause {
+      kind: none,
+      source: :own_plan(part.origin.item),
+    }
     else => Cause { kind, source: :item(part.origin.item) }
   }
 }
@@ -122,24 +130,48 @@ fn list_lines(books: Ledger, periods: Periods, filters: Filter) -> List<Line> {
   claim result.sum(it => it.cost.before) == cents_where(books.entries, periods.earlier, filters)
   claim result.sum(it => it.cost.now) == cents_where(books.entries, periods.later, filters)
 
-  before = books.totals_by(periods.earlier, filters, it => (cause_of(it, filters), it.origin.item))
-  now = books.totals_by(periods.later, filters, it => (cause_of(it, filters), it.origin.item))
-  before.map(((cause, item), cents) => Line { cause, cost: Cost { item, before: cents } })
-    + now.map(((cause, item), cents) => Line { cause, cost: Cost { item, now: cents } })
+  own_plans = filters.team().map(team => books.bill.plans_bought_by(:team(team))) else Set()
+  before = line_totals(books, periods.earlier, filters, own_plans)
+  now = line_totals(books, periods.later, filters, own_plans)
+  before.map(((cause, is_unused, item), cents) => Line {
+    cause,
+    is_unused,
+    cost: Cost { item, before: cents },
+  })
+    + now.map(((cause, is_unused, item), cents) => Line {
+      cause,
+      is_unused,
+      cost: Cost { item, now: cents },
+    })
+}
+
+fn line_totals(
+  books: Ledger,
+  period: Period,
+  filters: Filter,
+  own_plans: Set<Text>,
+) -> Map<(Cause, Bool, Text), Int> {
+  books.totals_by(
+    period,
+    filters,
+    it => (cause_of(it, filters, own_plans), it.is_unused, it.origin.item),
+  )
 }
 
 // The drivers come heaviest first.
 fn find_drivers(lines: [Line], periods: Periods, metered: Bill, team: Team?) -> List<Driver> {
-  var by_cause = Map<Cause, List<Cost>>()
-  for line in lines { by_cause.get_or_insert(line.cause, []).push(line.cost) }
+  var by_cause = Map<Cause, List<Line>>()
+  for line in lines { by_cause.get_or_insert(line.cause, []).push(line) }
 
   var drivers = List<Driver>(), carried = 0
-  for cause, costs in by_cause {
+  for cause, own_lines in by_cause {
+    costs = own_lines.map(line => line.cost)
     (before, now) = (costs.sum(it => it.before), costs.sum(it => it.now))
     change = periods.change_of_rate(costs, carried)
     parts: Parts = match (cause.source, team) {
       (:platform(platform), some(user)) =>
         use_and_price(change.cents, before, units_used(metered, platform, user, periods), periods)
+      (:own_plan(_), _) => drawn_and_idle(change.cents, own_lines, carried, periods)
       else => :whole
     }
 
@@ -157,6 +189,7 @@ fn Driver.weight(self) -> Int {
   largest_part = match @parts {
     :whole => 0
     :usage(own_use, price, _) => max(own_use.abs(), price.abs())
+    :hours(drawn, idle) => max(drawn.abs(), idle.abs())
   }
 
   max(@change.cents.abs(), largest_part)
@@ -177,6 +210,12 @@ fn use_and_price(change: Int, earlier_cost: Int, units: Units, periods: Periods)
   extra_units = units.now * earlier_days - units.before * days
   own_use = prorate(earlier_cost, extra_units, units.before * earlier_days)
   :usage(own_use, change - own_use, units)
+}
+
+fn drawn_and_idle(change: Int, lines: [Line], carried: Int, periods: Periods) -> Parts {
+  idle_costs = lines.filter(line => line.is_unused).map(line => line.cost)
+  idle = periods.change_of_rate(idle_costs, carried).cents
+  :hours(change - idle, idle)
 }
 
 pub data Outage { platform: Platform, period: Period, days: Int }

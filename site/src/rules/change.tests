@@ -15,11 +15,9 @@ fn explained(take original: Bill, later: Period, filters: Filter) -> Explanation
 test "Search's May is explained by a day, its servers, its idle GPUs and the outage" {
   found = explained(round_numbers_bill(), :month(5), search)
   expect found.calendar.cents == 373_00
-  expect found.drivers.map(it => (it.cause.kind, it.cause.source, it.change.cents)) == [
-    (:direct, :item("Search servers"), 31 * 50_00),
-    (:direct, :item("Reserved GPUs"), -31 * 30_00),
-    (:unused, :item("Reserved GPUs"), 31 * 30_00),
-  ]
+  expect found.drivers.map(it => (it.cause.kind, it.cause.source, it.change.cents))
+    == [(:direct, :item("Search servers"), 31 * 50_00), (none, :own_plan("Reserved GPUs"), 0)]
+  expect found.drivers[1].parts == :hours(-31 * 30_00, 31 * 30_00)
   expect found.outages?.cents == -2 * (52_50 + 28_00)
 }
 
@@ -131,6 +129,19 @@ test "own use goes by units a day, and a reason whose parts cancel is kept" {
   expect inherited(original, :month(3), :search) == [(31 * 20_00, 0, 31 * 20_00)]
   expect inherited(original, :month(3), :checkout) == [(0, -31 * 40_00, 31 * 40_00)]
   expect inherited(original, :month(3), :mobile) == [(-31 * 20_00, -31 * 20_00, 0)]
+}
+
+test "only a plan's buyer has its hours as one reason, which is ranked by its larger part" {
+  found = explained(invent_bill(1), :month(5), team_filter(:discovery))
+  (plan, next) = (found.drivers[1], found.drivers[2])
+  expect plan.cause.source == :own_plan("Reserved GPUs")
+  expect plan.change.cents.abs() < next.change.cents.abs()
+
+  // Search draws on Discovery's plan and on Kubernetes', which also passes it idle hours.
+  causes = explained(invent_bill(1), :month(5), search).drivers.map(it => it.cause)
+  expect causes.has(Cause { kind: :direct, source: :item("Reserved GPUs") })
+  expect causes.has(Cause { kind: :direct, source: :item("Reserved compute") })
+  expect causes.has(Cause { kind: :unused, source: :item("Reserved compute") })
 }
 
 test "a meter that went out is an outage, and one that was never there isn't" {
