@@ -33,6 +33,16 @@ pub fn heading(cents: Int) -> Text {
   "Why it {if cents > 0 { "grew" } else { "fell" }} by {dollars(cents.abs())}"
 }
 
+pub fn subtotals(found: Explanation) -> List<Part> {
+  sums = found.answer() else return []
+  [
+    Part { label: "Own spending", cents: sums.own_spending },
+    Part { label: "Platform prices", cents: sums.platform_prices },
+    Part { label: "Meter outages", cents: sums.meter_outages },
+    Part { label: "Calendar", cents: sums.calendar },
+  ]
+}
+
 // The reasons for charges and platforms, with those that a short list should keep first.
 pub fn driver_reasons(found: Explanation, original: Bill) -> List<Reason> {
   found.drivers.map(driver => describe(driver, found.periods, original))

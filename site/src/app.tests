@@ -142,7 +142,14 @@ test "a team's lead is told why her bill grew" {
   ]
   expect tab.texts(css(".part")) == ["Drawn −$930.00", "Idle +$930.00"]
   expect tab.texts(css(".reasons small"))[0] == "$100.00 → $150.00 a day"
-  expect tab.has_text(reason("Meter outages"), "Estimate") and tab.count(css(".estimate")) == 1
+  expect tab.has_text(reason("Meter outages"), "Estimate")
+  expect tab.count(css(".reason-list .estimate")) == 1
+  expect tab.texts(css(".answer div")) == [
+    "Own spending +$1,550.00",
+    "Platform prices $0.00",
+    "Meter outages −$161.00",
+    "Calendar +$373.00",
+  ]
   expect tab.texts(css(".balance b"))[1] == "$885.00"
 }
 
@@ -216,7 +223,7 @@ test "the reasons are clear of the top bar at any width, with every sort of filt
 test "a sign stays on the same line as its amount, at any phone's width" {
   set_time_limit(120s)
   tab = open_tab("/?payer=discovery&period=week-23")
-  for width in 320..=430 by 10 {
+  for width in 320..=430 by 5 {
     tab.resize(width, 800)
     expect tab.bounding_box(css(".main-reason .amount")).height < 25.0
   }
@@ -274,12 +281,14 @@ test "a list of reasons that's cut short still adds up" {
 test "the whole bill's reasons, and the unassigned costs', open to their charges" {
   tab = open_tab("/?bill=round")
   expect listed_reasons(tab) == ["Search servers +$1,550.00", "A longer month +$775.00"]
+  expect tab.count(css(".answer")) == 0
   expect tab.texts(css(".behind li")).is_empty()
   tab.click(reason("Search servers"))
   expect tab.texts(css(".behind li")) == ["Search servers +$1,550.00"]
 
   tab.click("Filter to Unassigned")
   expect listed_reasons(tab) == ["Unassigned at Monitoring +$420.00", "A longer month +$15.00"]
+  expect tab.count(css(".answer")) == 0
   tab.click(reason("Unassigned at Monitoring"))
   expect tab.texts(css(".behind li")) == ["Cluster nodes +$300.00", "Log storage +$120.00"]
 }
@@ -534,6 +543,22 @@ fn are_near(shown: [Text], expected: [Int]) -> Bool {
     and List
       .filled_by(shown.size, at => cents_in(shown[at]) - expected[at])
       .all(it => it.abs() <= 1_00)
+}
+
+test "a bill can fall though the team's own spending rose" {
+  tab = open_tab("/?payer=checkout")
+  sums = tab.texts(css(".answer dd"))
+  expect tab.texts(css(".reasons h2")) == ["Why it fell by $1,117.80"]
+  expect are_near(sums, [1_319_30, -2_143_40, -1_792_64, 1_498_73])
+  expect sums.sum(it => cents_in(it)) == -1_117_80
+}
+
+test "an outage counts in either period, and at a platform that the team doesn't use" {
+  tab = open_tab("/?payer=analytics&period=month-3")
+  expect are_near(tab.texts(css(".answer dd")), [998_83, 4_011_69, 1_033_50, 2_950_56])
+  tab.click("Week of May 18")
+  expect tab.texts(css(".main-reason b")) == ["Meter outages"]
+  expect are_near(tab.texts(css(".main-reason .amount")), [721_30])
 }
 
 test "an inherited reason tells a team's own use from the platform's price" {

@@ -218,6 +218,43 @@ fn drawn_and_idle(change: Int, lines: [Line], carried: Int, periods: Periods) ->
   :hours(change - idle, idle)
 }
 
+// Whose doing a change was.
+pub data Answer { own_spending: Int, platform_prices: Int, meter_outages: Int, calendar: Int }
+
+// Only a team's explanation has an answer.
+pub fn Explanation.answer(self) -> Answer? {
+  claim (result is none) == (@outages is none)
+  claim if result is some(sums) {
+    sums.own_spending + sums.platform_prices + sums.meter_outages + sums.calendar == @total()
+      and sums.meter_outages == @outages?.cents
+      and sums.calendar == @calendar.cents
+  }
+
+  Answer {
+    own_spending: @drivers.sum(driver => driver.own_spending()),
+    platform_prices: @drivers.sum(driver => driver.platform_price()),
+    meter_outages: (try @outages).cents,
+    calendar: @calendar.cents,
+  }
+}
+
+fn Driver.own_spending(self) -> Int {
+  match @parts {
+    :usage(own_use, _, _) => own_use
+    :hours(drawn, idle) => drawn + idle
+    :whole => if @cause.kind == :unused { 0 } else { @change.cents }
+  }
+}
+
+// A team's own idle hours are part of its plan, so any others were passed on by a platform.
+fn Driver.platform_price(self) -> Int {
+  match @parts {
+    :usage(_, price, _) => price
+    :hours(_, _) => 0
+    :whole => if @cause.kind == :unused { @change.cents } else { 0 }
+  }
+}
+
 pub data Outage { platform: Platform, period: Period, days: Int }
 
 // Returns the outages that can have moved the matching costs between these periods. Platforms serve

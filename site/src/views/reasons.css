@@ -1,5 +1,10 @@
 .main-reason { margin: 0; }
 
+.answer { grid-template-columns: repeat(4, minmax(0, 1fr)); gap: 0.5rem; margin: 0; }
+.answer div { gap: 0; padding: 0.5rem 0.7rem; border: 0; border-radius: 0.5rem; background: var(--secondary); }
+.answer dt { font-size: 0.8125rem; }
+.answer dd { font-size: 1.1rem; }
+
 ul { display: grid; margin: 0; padding: 0; list-style: none; }
 
 li { margin: 0; }
@@ -48,7 +53,8 @@ strong { text-align: end; }
 }
 
 @media (max-width: 40rem) {
-  summary { grid-template-columns: minmax(0, 1fr) 6rem; }
+  .answer { grid-template-columns: repeat(2, minmax(0, 1fr)); }
+  summary { grid-template-columns: minmax(0, 1fr) 6rem; padding-bottom: 0.7rem; }
   .about { grid-column: 1 / -1; }
   .track { margin-inline-start: 1.25rem; }
 }

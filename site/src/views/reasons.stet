@@ -1,5 +1,7 @@
 import icons { Icon }
-import ../answer { Reason, driver_reasons, heading, in_order, outage_note, standing_reasons }
+import ../answer {
+  Reason, driver_reasons, heading, in_order, outage_note, standing_reasons, subtotals,
+}
 import ../rules/change { Explanation, outages_behind }
 import ../rules/share { Kind }
 import ../state
@@ -66,6 +68,7 @@ view ReasonList(found: Explanation) {
       "{subject(state.filters)}, from {found.periods.earlier.label()} to {state.period.label()}. The reasons add up to the change."
     </p>
   </hgroup>
+  <WhoseDoing found={found}/>
   if outage_note(@outages) is some(note) {
     <p class="note kind-unassigned"><i class="swatch"></i>" {note}"</p>
   }
@@ -84,6 +87,17 @@ view ReasonList(found: Explanation) {
       </Opener>
     }
   </ul>
+}
+
+view WhoseDoing(found: Explanation) {
+  live sums = subtotals(found)
+
+  if @sums.is_empty() { return }
+  <dl class="stats answer">
+    for sum in @sums {
+      <div><dt>{sum.label}</dt><dd><Amount cents={sum.cents}/></dd></div>
+    }
+  </dl>
 }
 
 fn scale_for(amounts: [Int]) -> Scale {
