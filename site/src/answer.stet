@@ -1,10 +1,12 @@
 // Puts the explanation of a change into words.
 import ./rules/bill { Bill }
 import ./rules/calendar { Period }
-import ./rules/change { Cause, Driver, Explanation, Outage }
+import ./rules/change { Cause, Driver, Explanation, Outage, outages_behind }
 import ./rules/comparison { Change, Periods }
+import ./rules/filter { Filter }
+import ./rules/ledger { Ledger }
 import ./rules/share { Kind }
-import ./wording { dollars, unit_price, units_a_day }
+import ./wording { dollars, full_label, signed_dollars, subject, unit_price, units_a_day }
 
 pub data Part { key label: Text, cents: Int, detail: Text? = none }
 
@@ -17,7 +19,43 @@ pub data Reason {
   is_estimate: Bool = false,
 }
 
-pub fn outage_note(outages: [Outage]) -> Text? {
+// The whole answer as plain text, for someone who can't see the page.
+pub fn answer_text(found: Explanation, books: Ledger, filters: Filter) -> Text {
+  (earlier, later) = (found.periods.earlier, found.periods.later)
+  chosen = if filters.facets.is_empty() {
+    "none"
+  } else {
+    filters.facets.map(full_label).join(", ")
+  }
+
+  var text = "{subject(filters)}, from {earlier.label()} to {later.label()}\nFilters: {chosen}\n"
+  for period in [earlier, later] {
+    text.add("Total for {period.label()}: {dollars(books.breakdown(period, filters).total())}\n")
+  }
+
+  text.add("Change: {signed_dollars(found.total())}\n")
+  sums = subtotals(found)
+  if not sums.is_empty() { text.add("\n{sums.map(part_line).join("\n")}\n") }
+
+  reasons = in_order(driver_reasons(found, books.bill) + standing_reasons(found))
+  text.add(if reasons.is_empty() { "\nNothing rose or fell.\n" } else { "\nReasons:\n" })
+  for reason in reasons {
+    mark = if reason.is_estimate { ", an estimate" } else { "" }
+    text.add("• {reason.title}: {signed_dollars(reason.change.cents)}{mark} ({reason.detail})\n")
+    for part in reason.parts { text.add("    {part_line(part)}\n") }
+  }
+
+  if outage_note(found, books, filters) is some(note) { text.add("\n{note}\n") }
+  text
+}
+
+fn part_line(part: Part) -> Text {
+  line = "{part.label}: {signed_dollars(part.cents)}"
+  if part.detail is some(detail) { "{line} ({detail})" } else { line }
+}
+
+pub fn outage_note(found: Explanation, books: Ledger, filters: Filter) -> Text? {
+  outages = outages_behind(books, [found.periods.earlier, found.periods.later], filters)
   if outages.is_empty() { return none }
   outages.map(outage_sentence).join(" ")
     + " Costs that reach an unmetered platform go to no team, so teams get less from other platforms too."

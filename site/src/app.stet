@@ -1,5 +1,7 @@
 import icons { Icon }
+import widgets/toasts
 import widgets/tooltips
+import ./copying { BrowserCopier, Copier }
 import ./state
 import ./views/charges { Charges }
 import ./views/flow_chart { FlowChart }
@@ -12,6 +14,8 @@ import ./views/top_bar { TopBar }
 import ./views/trace_sheet { OpenTrace }
 import ./views/unassigned { Unassigned }
 import ./views/week_chart { WeekChart }
+
+with Copier = BrowserCopier {}
 
 view Page() {
   <TopBar/>
@@ -48,6 +52,7 @@ view Page() {
     <Method/>
     <OpenTrace/>
   </main>
+  <toasts.ToastList/>
   <tooltips.Tooltips delay={120ms}/>
 }
 

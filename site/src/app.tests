@@ -192,7 +192,12 @@ test "a team's reasons follow the other filters" {
 test "the keyboard goes on from the reasons after See why" {
   tab = open_tab("/?bill=round")
   tab.press_in("See why", "enter")
-  for next in [reason("Search servers"), reason("A longer month"), css(".plan button")] {
+  for next in [
+    css(".reasons header button"),
+    reason("Search servers"),
+    reason("A longer month"),
+    css(".plan button"),
+  ] {
     tab.press("tab")
     expect tab.is_focused(next)
   }
@@ -315,6 +320,90 @@ test "Everything else opens to the reasons that it holds, and those to their cha
   first = tab.texts(css(".folded b"))[0]
   tab.click(reason(first))
   expect tab.texts(css(".behind li")) == ["{first} {amounts[0]}"]
+}
+
+test "the answer is copied as plain text" {
+  tab = open_tab("/?bill=round&payer=search")
+  tab.click("Copy this answer")
+  expect tab.is_visible("Copied the answer.")
+  expect tab.copied() == """
+    Search’s bill, from April to May
+    Filters: Search
+    Total for April: $11,190.00
+    Total for May: $12,952.00
+    Change: +$1,762.00
+
+    Own spending: +$1,550.00
+    Platform prices: $0.00
+    Meter outages: −$161.00
+    Calendar: +$373.00
+
+    Reasons:
+    • Search servers: +$1,550.00 ($100.00 → $150.00 a day)
+    • A longer month: +$373.00 (31 days against 30, at April’s daily rate)
+    • Reserved GPUs: $0.00 ($80.00 → $80.00 a day)
+        Drawn: −$930.00
+        Idle: +$930.00
+    • Meter outages: −$161.00, an estimate (What’s left after comparing charges and platforms as if no meter had been out)
+
+    Monitoring was unmetered for 2 days in May. Costs that reach an unmetered platform go to no team, so teams get less from other platforms too.
+
+    """
+}
+
+fn copy_lines(tab: BrowserTab) -> List<Text> {
+  tab.click("Copy this answer")
+  (tab.copied() else "").lines().map(line => Text(line))
+}
+
+test "the copy folds no reason, and has subtotals only for a team" {
+  tab = open_tab("/")
+  lines = copy_lines(tab)
+  expect lines[..2] == ["The whole bill, from April to May", "Filters: none"]
+  expect lines[6] == "Reasons:" and lines[7..].size == 8 + 18 + 1
+  expect lines[7..].sum(line => cents_in((line.cut_text(": ").1 else "").cut(' ').0))
+    == 309_205_81 - 287_255_15
+
+  tab.click("Filter to Checkout")
+  expect copy_lines(tab).has("    Own use: +$317.40 (5,670 → 5,841 core-hours a day)")
+}
+
+test "the copy names each filter, and there's none without an earlier period" {
+  tab = open_tab("/?bill=round&payer=search&service=storage&period=week-23")
+  expect copy_lines(tab)[..5] == [
+    "Part of Search’s bill, from the week of May 4 to the week of May 11",
+    "Filters: Storage, Search",
+    "Total for the week of May 4: $161.00",
+    "Total for the week of May 11: $115.00",
+    "Change: −$46.00",
+  ]
+  tab.click("Week of Dec 8")
+  expect copy_lines(tab).last() == "Nothing rose or fell."
+  tab.click("Week of Dec 1")
+  expect not tab.is_visible("Copy this answer")
+}
+
+type RefusingCopier {}
+
+RefusingCopier is Copier {
+  fn write(self, _text: Str) -> Copier.write { :refused }
+}
+
+test "the page says so when the browser won't copy" with Copier = RefusingCopier {} {
+  tab = open_tab("/?bill=round")
+  tab.click("Copy this answer")
+  expect tab.is_visible("Couldn’t copy the answer. The browser didn’t allow it.")
+  expect not tab.is_visible("Copied the answer.")
+}
+
+test "the answer fits a phone, with its reasons open" {
+  tab = open_tab("/?payer=search")
+  tab.resize(390, 800)
+  tab.click(reason("Inherited from Kubernetes"))
+  tab.click(reason("Everything else"))
+  expect not tab.overflows_horizontally(
+    css("html, .reasons, .answer dd, .reasons strong, .part, .behind")
+  )
 }
 
 test "unassigned costs stay in view, with their reasons, while a team is chosen" {

@@ -1,8 +1,10 @@
 import icons { Icon }
+import widgets/toasts
 import ../answer {
-  Reason, driver_reasons, heading, in_order, outage_note, standing_reasons, subtotals,
+  Reason, answer_text, driver_reasons, heading, in_order, outage_note, standing_reasons, subtotals,
 }
-import ../rules/change { Explanation, outages_behind }
+import ../copying { Copier }
+import ../rules/change { Explanation }
 import ../rules/share { Kind }
 import ../state
 import ../wording { subject }
@@ -58,18 +60,23 @@ view ReasonList(found: Explanation) {
   live shown = min(most_drivers, @drivers.size)
   live rows = in_order(@drivers[..@shown] + standing_reasons(found))
   live folded = @drivers[@shown..]
-  live outages = outages_behind(state.books, [found.periods.earlier, state.period], state.filters)
   live folded_cents = @folded.sum(row => row.change.cents)
   live scale = scale_for((@rows + @folded).map(row => row.change.cents) + [@folded_cents])
+  live note = outage_note(found, state.books, state.filters)
 
-  <hgroup>
-    <h2>{heading(found.total())}</h2>
-    <p>
-      "{subject(state.filters)}, from {found.periods.earlier.label()} to {state.period.label()}. The reasons add up to the change."
-    </p>
-  </hgroup>
+  <header>
+    <hgroup>
+      <h2>{heading(found.total())}</h2>
+      <p>
+        "{subject(state.filters)}, from {found.periods.earlier.label()} to {state.period.label()}. The reasons add up to the change."
+      </p>
+    </hgroup>
+    <button class="small" on.click={await copy_answer(found)}>
+      <Icon name={icons.clipboard_copy}/>"Copy this answer"
+    </button>
+  </header>
   <WhoseDoing found={found}/>
-  if outage_note(@outages) is some(note) {
+  if @note is some(note) {
     <p class="note kind-unassigned"><i class="swatch"></i>" {note}"</p>
   }
   if @rows.is_empty() { <p class="empty">"Nothing rose or fell."</p> }
@@ -87,6 +94,15 @@ view ReasonList(found: Explanation) {
       </Opener>
     }
   </ul>
+}
+
+fn copy_answer(found: Explanation) {
+  outcome = await Copier.write(answer_text(found, state.books, state.filters))
+  if outcome is :copied {
+    toasts.show("Copied the answer.", kind: :success)
+  } else {
+    toasts.show("Couldn’t copy the answer. The browser didn’t allow it.", kind: :error)
+  }
 }
 
 view WhoseDoing(found: Explanation) {
