@@ -1,8 +1,9 @@
 // Puts the explanation of a change into words.
 import ./rules/bill { Bill }
 import ./rules/calendar { Period }
-import ./rules/change { Cause, Driver, Explanation, Outage, outages_behind }
+import ./rules/change { Explanation, Outage, outages_behind }
 import ./rules/comparison { Change, Periods }
+import ./rules/driver { Cause, Driver }
 import ./rules/filter { Filter }
 import ./rules/ledger { Ledger }
 import ./rules/share { Kind }

@@ -3,34 +3,11 @@ import ./bill { Bill }
 import ./calendar { Period }
 import ./company { Platform, Team }
 import ./comparison { Change, Cost, Periods }
+import ./driver { Cause, Driver, Line }
 import ./filter { Filter }
 import ./ledger { Ledger, cents_where }
-import ./money { is_in_proportion, prorate }
-import ./share { Kind, Share }
-
-// A team knows an inherited cost by the platform that it came from, and any other by its own name.
-pub type Source = item(Text) | platform(Platform) | own_plan(Text)
-pub data Cause { kind: Kind?, source: Source }
-
-// What a team used of a platform in each period.
-pub data Units { before: Int, now: Int }
-
-// How a team's reason divides, if it does.
-pub type Parts =
-  | whole
-  | usage(own_use: Int, price: Int, units: Units)
-  | hours(drawn: Int, idle: Int)
-
-// `change` leaves out what's due only to the periods' lengths.
-pub type Driver {
-  pub readonly cause: Cause,
-  pub readonly before: Int,
-  pub readonly now: Int,
-  pub readonly change: Change,
-  pub readonly parts: Parts,
-}
-  claim if @parts is :usage(own_use, price, _) { own_use + price == @change.cents }
-  claim if @parts is :hours(drawn, idle) { drawn + idle == @change.cents }
+import ./money { is_in_proportion }
+import ./share { Share }
 
 // `calendar` is what the extra or missing days cost, at the earlier period's daily rates. If the
 // drivers compare an estimate, then `outages` is the rest of the real change.
@@ -40,9 +17,6 @@ pub data Explanation {
   drivers: List<Driver>,
   outages: Change? = none,
 }
-
-// What one charge cost for one cause.
-data Line { cause: Cause, is_unused: Bool, cost: Cost }
 
 fn cause_of(part: Share, filters: Filter, own_plans: Set<Text>) -> Cause {
   // A cost that moves between kinds or teams doesn't change the company's bill, so it's no reason.
@@ -131,31 +105,16 @@ fn list_lines(books: Ledger, periods: Periods, filters: Filter) -> List<Line> {
   claim result.sum(it => it.cost.now) == cents_where(books.entries, periods.later, filters)
 
   own_plans = filters.team().map(team => books.bill.plans_bought_by(:team(team))) else Set()
-  before = line_totals(books, periods.earlier, filters, own_plans)
-  now = line_totals(books, periods.later, filters, own_plans)
-  before.map(((cause, is_unused, item), cents) => Line {
-    cause,
-    is_unused,
-    cost: Cost { item, before: cents },
-  })
-    + now.map(((cause, is_unused, item), cents) => Line {
-      cause,
-      is_unused,
-      cost: Cost { item, now: cents },
-    })
+  before = books.totals_by(periods.earlier, filters, it => blank_line(it, filters, own_plans))
+  now = books.totals_by(periods.later, filters, it => blank_line(it, filters, own_plans))
+  before.map((line, cents) => Line { ..line, cost: Cost { item: line.cost.item, before: cents } })
+    + now.map((line, cents) => Line { ..line, cost: Cost { item: line.cost.item, now: cents } })
 }
 
-fn line_totals(
-  books: Ledger,
-  period: Period,
-  filters: Filter,
-  own_plans: Set<Text>,
-) -> Map<(Cause, Bool, Text), Int> {
-  books.totals_by(
-    period,
-    filters,
-    it => (cause_of(it, filters, own_plans), it.is_unused, it.origin.item),
-  )
+// The line that a share belongs in, with no amount yet.
+fn blank_line(part: Share, filters: Filter, own_plans: Set<Text>) -> Line {
+  cause = cause_of(part, filters, own_plans)
+  Line { cause, is_unused: part.is_unused, cost: Cost { item: part.origin.item } }
 }
 
 // The drivers come heaviest first.
@@ -165,57 +124,13 @@ fn find_drivers(lines: [Line], periods: Periods, metered: Bill, team: Team?) -> 
 
   var drivers = List<Driver>(), carried = 0
   for cause, own_lines in by_cause {
-    costs = own_lines.map(line => line.cost)
-    (before, now) = (costs.sum(it => it.before), costs.sum(it => it.now))
-    change = periods.change_of_rate(costs, carried)
-    parts: Parts = match (cause.source, team) {
-      (:platform(platform), some(user)) =>
-        use_and_price(change.cents, before, units_used(metered, platform, user, periods), periods)
-      (:own_plan(_), _) => drawn_and_idle(change.cents, own_lines, carried, periods)
-      else => :whole
-    }
-
-    driver = Driver { cause, before, now, change, parts }
+    driver = Driver(cause, own_lines, carried, periods, metered, team)
+    carried += driver.before
     if driver.weight() != 0 { drivers.push(driver) }
-    carried += before
   }
 
   drivers.sort_by(driver => -driver.weight())
   drivers
-}
-
-// Parts that cancel still matter, so a driver weighs as much as its whole or its largest part.
-fn Driver.weight(self) -> Int {
-  largest_part = match @parts {
-    :whole => 0
-    :usage(own_use, price, _) => max(own_use.abs(), price.abs())
-    :hours(drawn, idle) => max(drawn.abs(), idle.abs())
-  }
-
-  max(@change.cents.abs(), largest_part)
-}
-
-fn units_used(metered: Bill, platform: Platform, team: Team, periods: Periods) -> Units {
-  Units {
-    before: metered.usage_in(platform, :team(team), periods.earlier),
-    now: metered.usage_in(platform, :team(team), periods.later),
-  }
-}
-
-fn use_and_price(change: Int, earlier_cost: Int, units: Units, periods: Periods) -> Parts {
-  if units.before == 0 { return :usage(change, 0, units) }
-
-  // The extra units are kept multiplied by the earlier days, so that there's only one rounding.
-  (days, earlier_days) = (periods.later.length(), periods.earlier.length())
-  extra_units = units.now * earlier_days - units.before * days
-  own_use = prorate(earlier_cost, extra_units, units.before * earlier_days)
-  :usage(own_use, change - own_use, units)
-}
-
-fn drawn_and_idle(change: Int, lines: [Line], carried: Int, periods: Periods) -> Parts {
-  idle_costs = lines.filter(line => line.is_unused).map(line => line.cost)
-  idle = periods.change_of_rate(idle_costs, carried).cents
-  :hours(change - idle, idle)
 }
 
 // Whose doing a change was.
@@ -235,23 +150,6 @@ pub fn Explanation.answer(self) -> Answer? {
     platform_prices: @drivers.sum(driver => driver.platform_price()),
     meter_outages: (try @outages).cents,
     calendar: @calendar.cents,
-  }
-}
-
-fn Driver.own_spending(self) -> Int {
-  match @parts {
-    :usage(own_use, _, _) => own_use
-    :hours(drawn, idle) => drawn + idle
-    :whole => if @cause.kind == :unused { 0 } else { @change.cents }
-  }
-}
-
-// A team's own idle hours are part of its plan, so any others were passed on by a platform.
-fn Driver.platform_price(self) -> Int {
-  match @parts {
-    :usage(_, price, _) => price
-    :hours(_, _) => 0
-    :whole => if @cause.kind == :unused { @change.cents } else { 0 }
   }
 }
 

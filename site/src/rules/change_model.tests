@@ -3,8 +3,9 @@
 import ../samples/invented { invent_bill }
 import ./bill { Bill, Charge, Coverage, Origin, Reading }
 import ./calendar { Day, Period, day_count, months, weeks }
-import ./change { Driver, Explanation, explain_to_team }
+import ./change { Explanation, explain_to_team }
 import ./company { Owner, Platform, Team }
+import ./driver { Driver }
 import ./estimate { without_outages }
 import ./filter { Facet, Filter }
 import ./helpers { meters_of }
