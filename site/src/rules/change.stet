@@ -2,8 +2,8 @@
 import ./bill { Bill }
 import ./calendar { Period }
 import ./company { Platform, Team }
-import ./comparison { Change, Cost, Periods }
-import ./driver { Cause, Driver, Line }
+import ./comparison { Change, Cost, Periods, stretched }
+import ./driver { Cause, Driver, Line, divides_by_use, is_change_of_rate }
 import ./filter { Filter }
 import ./ledger { Ledger, cents_where }
 import ./money { is_in_proportion }
@@ -59,6 +59,14 @@ pub fn explain_to_team(
   filters: Filter,
 ) -> Explanation {
   claim accounts_for(result, books, earlier, later, filters)
+  claim every driver in result.drivers {
+    divides_by_use(driver, Periods { earlier, later }, estimate.bill, filters.team())
+  }
+
+  claim result.outages is some(rest)
+    and rest.cents
+      == beyond_calendar(books, earlier, later, filters)
+        - beyond_calendar(estimate, earlier, later, filters)
 
   periods = Periods { earlier, later }
   real = list_lines(books, periods, filters).map(line => line.cost)
@@ -86,17 +94,13 @@ spec fn accounts_for(
       later.length() - earlier.length(),
       earlier.length(),
     )
-    and every driver in found.drivers { is_change_of_rate(driver, earlier, later) }
+    and every driver in found.drivers { is_change_of_rate(driver, Periods { earlier, later }) }
 }
 
-// Without its change, a cause would have cost the same each day as it did before.
-spec fn is_change_of_rate(driver: Driver, earlier: Period, later: Period) -> Bool {
-  is_in_proportion(
-    driver.now - driver.change.cents,
-    driver.before,
-    later.length(),
-    earlier.length(),
-  )
+// A ledger's change, without what's due to the periods' lengths.
+spec fn beyond_calendar(books: Ledger, earlier: Period, later: Period, filters: Filter) -> Int {
+  cents_where(books.entries, later, filters)
+    - stretched(Periods { earlier, later }, cents_where(books.entries, earlier, filters))
 }
 
 // Each line has the cost of just one of the periods.
@@ -119,18 +123,49 @@ fn blank_line(part: Share, filters: Filter, own_plans: Set<Text>) -> Line {
 
 // The drivers come heaviest first.
 fn find_drivers(lines: [Line], periods: Periods, metered: Bill, team: Team?) -> List<Driver> {
-  var by_cause = Map<Cause, List<Line>>()
-  for line in lines { by_cause.get_or_insert(line.cause, []).push(line) }
+  claim result.sum(it => it.change.cents)
+    == lines.sum(it => it.cost.now) - stretched(periods, lines.sum(it => it.cost.before))
+  claim every driver in result {
+    is_change_of_rate(driver, periods) and divides_by_use(driver, periods, metered, team)
+  }
 
+  groups = by_cause(lines)
   var drivers = List<Driver>(), carried = 0
-  for cause, own_lines in by_cause {
-    driver = Driver(cause, own_lines, carried, periods, metered, team)
+  for at, group in groups {
+    invariant carried == cost_before(groups[..at])
+    invariant drivers.sum(it => it.change.cents)
+      == cost_now(groups[..at]) - stretched(periods, carried)
+
+    driver = Driver(group.cause, group.lines, carried, periods, metered, team)
     carried += driver.before
     if driver.weight() != 0 { drivers.push(driver) }
   }
 
   drivers.sort_by(driver => -driver.weight())
   drivers
+}
+
+data Group { cause: Cause, lines: List<Line> = [] }
+
+spec fn cost_before(groups: [Group]) -> Int {
+  groups.sum(group => group.lines.sum(it => it.cost.before))
+}
+
+spec fn cost_now(groups: [Group]) -> Int { groups.sum(group => group.lines.sum(it => it.cost.now)) }
+
+fn by_cause(lines: [Line]) -> List<Group> {
+  claim cost_before(result) == lines.sum(it => it.cost.before)
+  claim cost_now(result) == lines.sum(it => it.cost.now)
+
+  var groups = Map<Cause, Group>()
+  for at, line in lines {
+    invariant cost_before(groups.values()) == lines[..at].sum(it => it.cost.before)
+    invariant cost_now(groups.values()) == lines[..at].sum(it => it.cost.now)
+
+    groups.get_or_insert(line.cause, Group { cause: line.cause }).lines.push(line)
+  }
+
+  groups.values()
 }
 
 // Whose doing a change was.

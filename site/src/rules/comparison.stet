@@ -6,6 +6,16 @@ pub data Periods { earlier: Period, later: Period }
 
 // An earlier total over the later period's days, to the nearest cent.
 pub spec fn stretched(periods: Periods, cents: Int) -> Int {
+  opaque
+
+  claim is_in_proportion(
+    result - cents,
+    cents,
+    periods.later.length() - periods.earlier.length(),
+    periods.earlier.length(),
+  )
+  claim if cents == 0 { result == 0 }
+
   (cents * periods.later.length() + periods.earlier.length() / 2).floor_div(
     periods.earlier.length()
   )
@@ -15,6 +25,7 @@ pub spec fn stretched(periods: Periods, cents: Int) -> Int {
 // costs that were stretched before it, whose rounding it takes up. So a run of costs comes to the
 // same cents as their total does, however they're grouped.
 pub fn Periods.stretch(self, cents: Int, carried: Int) -> Int {
+  claim result == stretched(self, carried + cents) - stretched(self, carried)
   claim is_in_proportion(result, cents, @later.length(), @earlier.length())
 
   (days, earlier_days) = (@later.length(), @earlier.length())
@@ -47,9 +58,19 @@ spec fn excess(periods: Periods, costs: [Cost], carried: Int) -> Int {
 // How much more the costs came to than they would have at their earlier daily rates.
 pub fn Periods.change_of_rate(self, costs: [Cost], carried: Int) -> Change {
   claim result.cents == excess(self, costs, carried)
+  claim is_in_proportion(
+    costs.sum(it => it.now) - result.cents,
+    costs.sum(it => it.before),
+    @later.length(),
+    @earlier.length(),
+  )
 
+  charges = by_charge(costs)
   var contributions = List<Contribution>(), so_far = carried
-  for cost in by_charge(costs) {
+  for at, cost in charges {
+    invariant so_far == carried + charges[..at].sum(it => it.before)
+    invariant contributions.sum(it => it.cents) == excess(self, charges[..at], carried)
+
     cents = cost.now - @stretch(cost.before, so_far)
     contributions.push(Contribution { item: cost.item, cents })
     so_far += cost.before
@@ -63,8 +84,12 @@ pub fn Periods.extra_days(self, costs: [Cost]) -> Change {
   spec before = costs.sum(it => it.before)
   claim result.cents == stretched(self, before) - before
 
+  charges = by_charge(costs)
   var contributions = List<Contribution>(), so_far = 0
-  for cost in by_charge(costs) {
+  for at, cost in charges {
+    invariant so_far == charges[..at].sum(it => it.before)
+    invariant contributions.sum(it => it.cents) == stretched(self, so_far) - so_far
+
     cents = @stretch(cost.before, so_far) - cost.before
     if cents != 0 { contributions.push(Contribution { item: cost.item, cents }) }
     so_far += cost.before
@@ -89,7 +114,10 @@ fn by_charge(costs: [Cost]) -> List<Cost> {
   claim result.sum(it => it.now) == costs.sum(it => it.now)
 
   var totals = Map<Text, Cost>()
-  for cost in costs {
+  for at, cost in costs {
+    invariant totals.values().sum(it => it.before) == costs[..at].sum(it => it.before)
+    invariant totals.values().sum(it => it.now) == costs[..at].sum(it => it.now)
+
     edit total = totals.get_or_insert(cost.item, Cost { item: cost.item })
     total.before += cost.before
     total.now += cost.now

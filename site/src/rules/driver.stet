@@ -1,8 +1,8 @@
 // One cause's part in a change, and whose doing that was.
 import ./bill { Bill }
 import ./company { Platform, Team }
-import ./comparison { Change, Cost, Periods }
-import ./money { prorate }
+import ./comparison { Change, Cost, Periods, stretched }
+import ./money { is_in_proportion, prorate }
 import ./share { Kind }
 
 // A team knows an inherited cost by the platform that it came from, and any other by its own name.
@@ -32,6 +32,45 @@ pub type Driver {
 // What one charge cost for one cause.
 pub data Line { cause: Cause, is_unused: Bool, cost: Cost }
 
+// Without its change, a cause would have cost the same each day as it did before.
+pub spec fn is_change_of_rate(driver: Driver, periods: Periods) -> Bool {
+  is_in_proportion(
+    driver.now - driver.change.cents,
+    driver.before,
+    periods.later.length(),
+    periods.earlier.length(),
+  )
+}
+
+// A team's own use of a platform is its extra units at the earlier price, to within a cent.
+pub spec fn divides_by_use(driver: Driver, periods: Periods, metered: Bill, team: Team?) -> Bool {
+  (:platform(platform), some(user)) = (driver.cause.source, team) else return true
+  :usage(own_use, _, units) = driver.parts else return false
+  units.before == metered.usage_in(platform, :team(user), periods.earlier)
+    and units.now == metered.usage_in(platform, :team(user), periods.later)
+    and is_own_use(own_use, driver.change.cents, driver.before, units, periods)
+}
+
+spec fn is_own_use(
+  cents: Int,
+  change: Int,
+  earlier_cost: Int,
+  units: Units,
+  periods: Periods,
+) -> Bool {
+  if units.before == 0 { return cents == change }
+  (days, earlier_days) = (periods.later.length(), periods.earlier.length())
+
+  // A team whose units a day held steady isn't blamed for even a cent.
+  if units.now * earlier_days == units.before * days { return cents == 0 }
+  is_in_proportion(
+    cents,
+    earlier_cost,
+    units.now * earlier_days - units.before * days,
+    units.before * earlier_days,
+  )
+}
+
 // `carried` is the earlier cost of the drivers before this one, whose rounding it takes up.
 pub fn Driver.new(
   cause: Cause,
@@ -41,6 +80,12 @@ pub fn Driver.new(
   metered: Bill,
   team: Team?,
 ) -> Driver {
+  claim result.before == lines.sum(it => it.cost.before)
+    and result.now == lines.sum(it => it.cost.now)
+  claim result.now - result.change.cents
+    == stretched(periods, carried + result.before) - stretched(periods, carried)
+  claim is_change_of_rate(result, periods) and divides_by_use(result, periods, metered, team)
+
   costs = lines.map(line => line.cost)
   (before, now) = (costs.sum(it => it.before), costs.sum(it => it.now))
   change = periods.change_of_rate(costs, carried)
@@ -62,6 +107,11 @@ fn units_used(metered: Bill, platform: Platform, team: Team, periods: Periods) -
 }
 
 fn use_and_price(change: Int, earlier_cost: Int, units: Units, periods: Periods) -> Parts {
+  claim result is :usage(own, price, used)
+    and own + price == change
+    and used == units
+    and is_own_use(own, change, earlier_cost, units, periods)
+
   if units.before == 0 { return :usage(change, 0, units) }
 
   // The extra units are kept multiplied by the earlier days, so that there's only one rounding.

@@ -1,6 +1,6 @@
 // The whole bill, allocated once. Every allocated amount on the page is a sum of its shares.
 import ./allocation { allocate, is_measured }
-import ./bill { Bill, Charge }
+import ./bill { Bill, Charge, Meters }
 import ./breakdown { Breakdown }
 import ./calendar { Day, Period, day_count }
 import ./company { Team }
@@ -46,6 +46,9 @@ pub type Ledger {
 
 pub fn Ledger.new(take bill: Bill) -> Ledger {
   claim identical(result.bill, bill)
+  claim every entry in result.entries {
+    is_allocated(entry, bill.meters_on(entry.charge.origin.day))
+  }
 
   exchanges = List.filled_by(day_count, day => Exchange(bill.meters_on(day)))
   entries = bill.charges.map(charge => Entry {
@@ -54,6 +57,11 @@ pub fn Ledger.new(take bill: Bill) -> Ledger {
   })
 
   Ledger { bill, entries, exchanges }
+}
+
+// A charge's shares depend on nothing but the charge and these readings.
+pub spec fn is_allocated(entry: Entry, meters: Meters) -> Bool {
+  identical(entry.shares, allocate(entry.charge, Exchange(meters)))
 }
 
 // The plain meaning of a total, which the claims are stated in.
