@@ -322,6 +322,15 @@ test "Everything else opens to the reasons that it holds, and those to their cha
   expect tab.texts(css(".behind li")) == ["{first} {amounts[0]}"]
 }
 
+test "Meter outages is listed even when a larger reason is folded" {
+  tab = open_tab("/?bill=12&payer=search&period=month-3")
+  expect listed_reasons(tab).size == 8 + 3 and listed_reasons(tab).has("Meter outages +$65.04")
+  expect tab.texts(css(".reasons strong")).sum(it => cents_in(it))
+    == tab.texts(css(".answer dd")).sum(it => cents_in(it))
+  tab.click(reason("Everything else"))
+  expect tab.texts(css(".folded .amount")).any(it => cents_in(it).abs() > 65_04)
+}
+
 test "the answer is copied as plain text" {
   tab = open_tab("/?bill=round&payer=search")
   tab.click("Copy this answer")
