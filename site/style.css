@@ -72,5 +72,6 @@ body { background: light-dark(#f3f4f8, #0e1015); font-variant-numeric: tabular-n
   .spread { grid-template-columns: 19rem minmax(0, 1fr); }
   .spread .lists { grid-template-rows: 8.5fr 10.5fr; }
   .findings { grid-template-columns: minmax(0, 1fr) 27rem; }
+  .findings .lists { align-self: start; }
   .overview { grid-template-columns: minmax(0, 3fr) minmax(0, 4fr); }
 }

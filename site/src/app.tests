@@ -415,6 +415,21 @@ test "the answer fits a phone, with its reasons open" {
   )
 }
 
+fn bottom_of(tab: BrowserTab, selector: Str) -> F64 {
+  box = tab.bounding_box(css(selector))
+  box.y + box.height
+}
+
+test "the plans and the unassigned costs keep to their content, beside a long list of reasons" {
+  tab = open_tab("/?payer=search")
+  tab.resize(1440, 900)
+  for panel in [".plans", ".unassigned"] {
+    expect bottom_of(tab, panel) - bottom_of(tab, "{panel} > :last-child") < 20.0
+  }
+
+  expect bottom_of(tab, ".unassigned") < bottom_of(tab, ".reasons")
+}
+
 test "unassigned costs stay in view, with their reasons, while a team is chosen" {
   tab = open_tab("/?bill=round&payer=search&kind=direct")
   expect tab.texts(css(".unassigned span")) == ["Monitoring", "Legacy VPN", "No owner"]
