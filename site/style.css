@@ -49,6 +49,7 @@ body { background: light-dark(#f3f4f8, #0e1015); font-variant-numeric: tabular-n
 .dashboard, .band { display: grid; grid-template-columns: minmax(0, 1fr); gap: 0.9rem; }
 .dashboard { padding: 0.9rem var(--page-margin) 3rem; }
 .preface { display: flex; flex-wrap: wrap; align-items: center; justify-content: space-between; gap: 0.5rem; }
+.totals { display: grid; gap: 0.35rem; outline: none; }
 
 .panel {
   display: flex;

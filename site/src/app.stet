@@ -3,6 +3,7 @@ import widgets/toasts
 import widgets/tooltips
 import ./copying { BrowserCopier, Copier }
 import ./state
+import ./views/adopted { Adopted }
 import ./views/charges { Charges }
 import ./views/flow_chart { FlowChart }
 import ./views/method { Method }
@@ -21,7 +22,11 @@ view Page() {
   <TopBar/>
   <main class="dashboard">
     <div class="preface">
-      <Balance/>
+      // This takes the focus when an Undo button goes.
+      <div class="totals" tabindex="-1">
+        <Balance/>
+        <Adopted/>
+      </div>
       <SampleButtons/>
     </div>
     if state.sample is :round_numbers {

@@ -720,3 +720,84 @@ test "a tagged charge is traced to its team, and an untagged one to nobody" {
   expect tab.texts(css(".route small")) == ["There’s nobody to charge"]
   expect tab.texts(css(".trace-sums b")) == ["$155.00", "$0.00", "$155.00"]
 }
+
+const disks = "Forgotten+disks"
+const servers = "Nameless+servers"
+
+fn adopted(tab: BrowserTab) -> List<Text> { tab.texts(css(".adopted span")) }
+
+fn team_total(tab: BrowserTab, team: Team) -> Text { tab.texts(css(".by-payer b"))[Int(team)] }
+
+test "an adoption stays through any period or filter, and in a link" {
+  set_time_limit(120s)
+  tab = open_tab("/?bill=round&adopt={disks}:mobile")
+  tab.click("Filter to Mobile")
+  tab.click("Week of May 11")
+  expect tab.texts(css(".grand-total")) == ["$35.00"]
+  expect tab.texts(css(".tile b")) == ["$35.00", "$0.00", "$0.00", "$0.00"]
+  expect tab.texts(css(".stop")) == ["Storage $35", "A team $35", "No platform $35", "Mobile $35"]
+  expect tab.attribute("Week of Dec 1", "data-tip") == "Week of Dec 1: $35.00\nDirect $35.00"
+  tab.click("Download all as CSV")
+  expect tab.downloads()[0].text().lines()[1..].map(line => Text(line)) == List.filled_by(
+    7,
+    at => "2026-05-{11 + at},Forgotten disks,Storage,A team,No platform,Mobile,Direct,,5.00,5.00",
+  )
+
+  tab.click("Filter to Checkout")
+  expect adopted(tab) == ["Mobile adopted Forgotten disks"]
+  tab.click("Clear all")
+  expect team_total(tab, :mobile) == "$155.00"
+  expect team_total(open_tab(tab.address()), :mobile) == "$155.00"
+}
+
+test "an adopted charge is in its team's reasons" {
+  tab = open_tab("/?bill=round&adopt={disks}:search")
+  tab.click("Filter to Search")
+  expect tab.texts(css(".reasons h2")) == ["Why it grew by $1,767.00"]
+  expect tab.texts(css(".comparison")) == ["▲ 16% · $11,340.00 in April"]
+  expect tab.texts(css(".answer dd")) == ["+$1,550.00", "$0.00", "−$161.00", "+$378.00"]
+  tab.click(reason("A longer month"))
+  expect tab.texts(css(".behind li")).size == 5
+  expect tab.texts(css(".behind li")).last() == "Forgotten disks +$5.00"
+}
+
+test "two charges are adopted at once, until another bill is shown" {
+  set_time_limit(120s)
+  tab = open_tab("/?adopt={servers}:media,{disks}:analytics")
+  expect adopted(tab) == ["Media adopted Nameless servers", "Analytics adopted Forgotten disks"]
+  expect [Team.media, Team.analytics, Team.checkout].map(team => team_total(tab, team))
+    == ["$48,437.45", "$44,097.73", "$43,844.08"]
+  expect tab.texts(css(".balance b"))[1..] == ["$14,905.55", "$309,205.81"]
+
+  tab.click(each("Invent another bill", "Try round numbers"))
+  expect tab.count(css(".adopted")) == 0 and not tab.address().contains("adopt")
+  expect tab.texts(css(".unassigned span")).has("No owner")
+}
+
+test "each adoption is undone by itself, and then the page is as it was" {
+  set_time_limit(120s)
+  tab = open_tab("/?bill=1&period=month-5&payer=media")
+  before = tab.screen()
+  tab.visit("/?payer=media&adopt={servers}:media,{disks}:analytics")
+  tab.press_in("Undo adopting Nameless servers", "enter")
+  expect adopted(tab) == ["Analytics adopted Forgotten disks"]
+  expect team_total(tab, :media) == "$43,526.02" and team_total(tab, :analytics) == "$44,097.73"
+  tab.press("tab")
+  tab.press("enter")
+  expect tab.screen() == before and tab.is_focused(css(".totals"))
+}
+
+test "an address is read without the adoptions that can't be made" {
+  set_time_limit(120s)
+  refused = "Orders+database:media,{servers}:payroll,Reserved+databases:media,VPN+gateways:media,Yachts:media"
+  tab = open_tab("/?adopt={refused}")
+  expect tab.count(css(".adopted")) == 0 and team_total(tab, :media) == "$43,526.02"
+  expect tab.texts(css(".balance b"))[1] == "$22,854.39"
+  expect tab.is_visible("No usage recorded on any day")
+  tab.click("April")
+  expect tab.address() == "/?bill=1&period=month-4"
+
+  // The round numbers have no Nameless servers.
+  tab.visit("/?bill=round&adopt={refused},{servers}:media,{disks}:search")
+  expect adopted(tab) == ["Search adopted Forgotten disks"]
+}

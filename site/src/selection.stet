@@ -1,5 +1,8 @@
 // What the person is looking at. It's kept in the address, so Back and a shared link both work.
+import url
+import ./rules/adoption { Adoptions }
 import ./rules/calendar { Month, Period, Week }
+import ./rules/company { Team }
 import ./rules/filter { Dimension, Facet, Filter }
 
 pub type Seed = Int where 1 <= it <= 9999
@@ -9,6 +12,7 @@ pub data Selection {
   sample: Sample = :invented(1),
   period: Period = :month(5),
   filter: Filter = Filter {},
+  adoptions: Adoptions = Map(),
 }
 
 // Whatever can't be understood is left at its default, since anyone can edit an address.
@@ -20,6 +24,7 @@ pub fn Selection.read(parameter: fn(Str) -> Text?) -> Selection {
     filter: Filter {
       facets: Dimension.all.filter_map(it => read_facet(it, parameter(it.name) else "")),
     },
+    adoptions: read_adoptions(parameter("adopt") else ""),
   }
 }
 
@@ -35,7 +40,16 @@ pub fn Selection.query(self) -> Text {
   }
 
   facets = @filter.facets.map(facet => "&{facet.dimension().name}={slug(facet)}")
-  "bill={sample}&period={period}{facets.join("")}"
+  var query = "bill={sample}&period={period}{facets.join("")}"
+  if @adoptions.size > 0 {
+    url.add_param(
+      edit query,
+      "adopt",
+      @adoptions.map((item, team) => "{item}:{team.name}").join(","),
+    )
+  }
+
+  query
 }
 
 fn read_sample(text: Str) -> Sample? {
@@ -52,6 +66,18 @@ fn read_period(text: Str) -> Period? {
 
 fn read_facet(dimension: Dimension, text: Str) -> Facet? {
   dimension.facets().first_where(facet => slug(facet) == text)
+}
+
+// Reads a list such as "Forgotten disks:search,Nameless servers:media".
+fn read_adoptions(text: Str) -> Adoptions {
+  var adoptions: Adoptions = Map()
+  for pair in text.split(',') {
+    (item, some(name)) = pair.cut(':') else continue
+    team = Team.from_name(name) else continue
+    adoptions[item] = team
+  }
+
+  adoptions
 }
 
 fn slug(facet: Facet) -> Text { facet.label().lower_ascii().replace(" ", "-") }

@@ -1,4 +1,5 @@
 import router
+import ./rules/adoption { allowed, with_adoptions }
 import ./rules/calendar { Period }
 import ./rules/change { explain, explain_to_team }
 import ./rules/estimate { without_outages }
@@ -8,17 +9,26 @@ import ./samples/invented { invent_bill }
 import ./samples/round_numbers { round_numbers_bill }
 import ./selection { Sample, Seed, Selection }
 
-live chosen = Selection.read(name => router.query(name))
+live asked = Selection.read(name => router.query(name))
+live chosen = Selection { ..@asked, adoptions: @adoptions }
 
-pub live sample = @chosen.sample
-pub live period = @chosen.period
-pub live filters = @chosen.filter
+pub live sample = @asked.sample
+pub live period = @asked.period
+pub live filters = @asked.filter
+pub live adoptions = allowed(@unadopted, @asked.adoptions)
 
-// The ledger depends on the sample alone, so no filter can change what anyone is charged.
-pub live books = Ledger(match @sample {
+live unadopted = Ledger(match @sample {
   :invented(seed) => invent_bill(seed)
   :round_numbers => round_numbers_bill()
 })
+
+// The ledger depends on the sample and the adoptions alone, so no filter can change what anyone is
+// charged.
+pub live books = if @adoptions.size == 0 {
+  @unadopted
+} else {
+  Ledger(with_adoptions(@unadopted.bill, @adoptions))
+}
 
 // This is private, so that nothing but the explanation can show it.
 live estimate = Ledger(without_outages(@books.bill))
@@ -37,6 +47,12 @@ pub fn toggle(facet: Facet) { show_filter(@filters.toggling(facet)) }
 
 pub fn clear_filters() {
   go_to(Selection { ..@chosen, period: @period.main_month(), filter: Filter {} })
+}
+
+pub fn undo_adoption(item: Str) {
+  var next = copy @chosen
+  next.adoptions.retain((other, _) => other != item)
+  go_to(next)
 }
 
 pub fn show_sample(next: Sample) { go_to(Selection { sample: next }) }

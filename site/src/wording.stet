@@ -1,4 +1,5 @@
 // How amounts and selections are put into words.
+import ./rules/company { Team }
 import ./rules/filter { Facet, Filter }
 
 pub fn dollars(cents: Int) -> Text {
@@ -68,6 +69,8 @@ pub fn full_label(facet: Facet) -> Text {
     :service(_) | :payer(_) => facet.label()
   }
 }
+
+pub fn adoption_label(item: Str, team: Team) -> Text { "{team.label} adopted {item}" }
 
 // Whose costs are showing.
 pub fn subject(filters: Filter) -> Text {
