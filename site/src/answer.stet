@@ -1,4 +1,5 @@
 // Puts the explanation of a change into words.
+import ./rules/adoption { Adoptions }
 import ./rules/bill { Bill }
 import ./rules/calendar { Period }
 import ./rules/change { Explanation, Outage, outages_behind }
@@ -7,7 +8,7 @@ import ./rules/driver { Cause, Driver }
 import ./rules/filter { Filter }
 import ./rules/ledger { Ledger }
 import ./rules/share { Kind }
-import ./wording { dollars, full_label, signed_dollars, subject, unit_price, units_a_day }
+import ./wording { adoption_label, dollars, full_label, signed_dollars, subject, unit_price, units_a_day }
 
 pub data Part { key label: Text, cents: Int, detail: Text? = none }
 
@@ -21,7 +22,7 @@ pub data Reason {
 }
 
 // The whole answer as plain text, for someone who can't see the page.
-pub fn answer_text(found: Explanation, books: Ledger, filters: Filter) -> Text {
+pub fn answer_text(found: Explanation, books: Ledger, filters: Filter, adoptions: Adoptions) -> Text {
   (earlier, later) = (found.periods.earlier, found.periods.later)
   chosen = if filters.facets.is_empty() {
     "none"
@@ -30,6 +31,7 @@ pub fn answer_text(found: Explanation, books: Ledger, filters: Filter) -> Text {
   }
 
   var text = "{subject(filters)}, from {earlier.label()} to {later.label()}\nFilters: {chosen}\n"
+  for item, team in adoptions { text.add("{adoption_label(item, team)}.\n") }
   for period in [earlier, later] {
     text.add("Total for {period.label()}: {dollars(books.breakdown(period, filters).total())}\n")
   }

@@ -1,7 +1,8 @@
 import router
-import ./rules/adoption { allowed, with_adoptions }
+import ./rules/adoption { Standing, allowed, standing, with_adoptions }
 import ./rules/calendar { Period }
 import ./rules/change { explain, explain_to_team }
+import ./rules/company { Team }
 import ./rules/estimate { without_outages }
 import ./rules/filter { Facet, Filter }
 import ./rules/ledger { Ledger }
@@ -47,6 +48,14 @@ pub fn toggle(facet: Facet) { show_filter(@filters.toggling(facet)) }
 
 pub fn clear_filters() {
   go_to(Selection { ..@chosen, period: @period.main_month(), filter: Filter {} })
+}
+
+pub fn standing_of(item: Str) -> Standing { standing(@unadopted, item) }
+
+pub fn adopt(item: Str, team: Team) {
+  var next = copy @chosen
+  next.adoptions[item] = team
+  go_to(next)
 }
 
 pub fn undo_adoption(item: Str) {

@@ -97,7 +97,7 @@ view ReasonList(found: Explanation) {
 }
 
 fn copy_answer(found: Explanation) {
-  outcome = await Copier.write(answer_text(found, state.books, state.filters))
+  outcome = await Copier.write(answer_text(found, state.books, state.filters, state.adoptions))
   if outcome is :copied {
     toasts.show("Copied the answer.", kind: :success)
   } else {

@@ -3,6 +3,16 @@
 header { display: flex; align-items: start; justify-content: space-between; gap: 1rem; }
 h2, h3, p { margin: 0; }
 
+.adoption {
+  display: grid;
+  grid-template-columns: minmax(0, 1fr) auto;
+  align-items: center;
+  gap: 1rem;
+  padding: 0.5rem 0.7rem;
+  border-radius: 0.5rem;
+  background: var(--secondary);
+}
+
 .days { display: flex; gap: 2px; height: 5rem; margin-bottom: 1.1rem; }
 .day { position: relative; flex: 1; min-width: 0; height: auto; padding: 0; border-radius: 3px; }
 .day > span { position: absolute; inset: auto 0 0; border-radius: 3px 3px 0 0; background: var(--accent); }

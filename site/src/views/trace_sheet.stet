@@ -2,10 +2,11 @@ import fields
 import icons { Icon }
 import extra/data_table
 import widgets/dialog
+import widgets/menus
 import ../rules/bill { Charge }
 import ../rules/breakdown { Breakdown }
 import ../rules/calendar { Day, date_of, day_label }
-import ../rules/company { Platform }
+import ../rules/company { Platform, Team }
 import ../rules/filter { Dimension }
 import ../rules/ledger { Entry }
 import ../rules/share { Kind, Share }
@@ -51,6 +52,13 @@ view TraceSheet(item: Str, on.close) {
           <Icon name={icons.x}/>
         </button>
       </header>
+      match state.standing_of(item) {
+        :adoptable => <AdoptionChoice item={item}/>
+        :unmetered => <p class="note">
+          "A shared cost with no recorded usage stays unassigned, so no team can take this one on."
+        </p>
+        :paid | :unknown => {}
+      }
       <div class="days">
         for entry in @entries key entry.charge.origin.day {
           <DayBar entry={entry} day={edit @day} scale={@highest}/>
@@ -71,6 +79,28 @@ view TraceSheet(item: Str, on.close) {
       if @chosen is [only] { <Readings entry={only}/> }
     </div>
   </dialog.Sheet>
+}
+
+view AdoptionChoice(item: Str) {
+  live adopter = state.adoptions.get(item)
+
+  <div class="adoption">
+    <p role="status">
+      if @adopter is some(team) {
+        <b>"Adopted by {team.label}."</b>" It counts as tagged to them on every day of the bill."
+      } else {
+        "No team pays any of this, on any day of the bill."
+      }
+    </p>
+    <menus.Menu class="primary">
+      view label() { "Adopt for" <Icon name={icons.chevron_down}/> }
+      for team in Team.all {
+        <menus.RadioItem checked={@adopter == team} on.click={state.adopt(item, team)}>
+          {team.label}
+        </menus.RadioItem>
+      }
+    </menus.Menu>
+  </div>
 }
 
 view DayBar(entry: Entry, edit day: Day?, scale: Int) {
