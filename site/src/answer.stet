@@ -8,7 +8,9 @@ import ./rules/driver { Cause, Driver }
 import ./rules/filter { Filter }
 import ./rules/ledger { Ledger }
 import ./rules/share { Kind }
-import ./wording { adoption_label, dollars, full_label, signed_dollars, subject, unit_price, units_a_day }
+import ./wording {
+  adoption_label, dollars, full_label, signed_dollars, subject, unit_price, units_a_day,
+}
 
 pub data Part { key label: Text, cents: Int, detail: Text? = none }
 
@@ -22,7 +24,12 @@ pub data Reason {
 }
 
 // The whole answer as plain text, for someone who can't see the page.
-pub fn answer_text(found: Explanation, books: Ledger, filters: Filter, adoptions: Adoptions) -> Text {
+pub fn answer_text(
+  found: Explanation,
+  books: Ledger,
+  filters: Filter,
+  adoptions: Adoptions,
+) -> Text {
   (earlier, later) = (found.periods.earlier, found.periods.later)
   chosen = if filters.facets.is_empty() {
     "none"

@@ -9,11 +9,7 @@ pub view Adopted() {
       <li class="kind-direct">
         <i class="swatch"></i>
         <span>{adoption_label(item, team)}</span>
-        <button
-          class="link"
-          aria-label="Undo adopting {item}"
-          on.click={state.undo_adoption(item)}
-        >
+        <button class="link" aria-label="Undo adopting {item}" on.click={state.undo_adoption(item)}>
           "Undo"
         </button>
       </li>
