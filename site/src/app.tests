@@ -458,6 +458,29 @@ test "a plan that nobody bought has its idle cost in the summary" {
   expect tab.has_text(css(".tile.kind-unused"), "$1,290.28")
 }
 
+test "looking for waste keeps the idle cost that no team pays in view, and out of the total" {
+  set_time_limit(120s)
+  tab = open_tab("/")
+  note = "Another $2,331.05 is idle and unassigned"
+  expect tab.is_visible(note) and tab.count(css(".more-idle")) == 0
+  tab.click("Unused prepaid spending")
+  expect tab.texts(css(".grand-total")) == ["$16,821.47"] and tab.is_visible(note)
+  expect tab.texts(css(".plan button")) == ["GPU plan", "Database plan", "Compute plan"]
+  expect tab.texts(css(".plan b"))[1..] == ["$0.00 idle", "$5,162.87 idle"]
+  expect tab.count(css(".more-idle")) == 2
+  expect tab.texts(css(".plan + .plan .more-idle"))
+    == ["Another $1,290.28 is idle and unassigned", "Another $1,040.77 is idle and unassigned"]
+
+  tab.click("Filter to Database plan")
+  expect tab.texts(css(".grand-total")) == ["$0.00"]
+  expect tab.has_text(css(".tile.kind-unused"), "Another $1,290.28 is idle and unassigned")
+  expect tab.count(css(".more-idle")) == 2
+
+  tab.visit("/?kind=unused-prepaid&payer=search")
+  expect tab.texts(css(".grand-total")) == ["$1,029.09"]
+  expect not tab.has_text(css("main"), "idle and unassigned")
+}
+
 test "all idle cost is told apart in the summary and the download, whoever pays for it" {
   set_time_limit(180s)
   books = Ledger(invent_bill(1))
