@@ -481,6 +481,35 @@ test "looking for waste keeps the idle cost that no team pays in view, and out o
   expect not tab.has_text(css("main"), "idle and unassigned")
 }
 
+// The idle cost that the tile speaks of, and then each plan, in one amount or in two.
+fn idle_amounts(tab: BrowserTab) -> List<Int> {
+  places = [Text(".tile.kind-unused")]
+    + List.filled_by(3, at => ".plan:nth-of-type({at + 1}) :is(b, .more-idle)")
+  places.map(
+    place => tab.texts(css(place))
+      .join(" ")
+      .words()
+      .list()
+      .filter(it => it.starts_with("$"))
+      .sum(it => cents_in(it))
+  )
+}
+
+test "choosing Unused prepaid hides no idle cost, whatever else is chosen" {
+  set_time_limit(180s)
+  tab = open_tab("/")
+  others: List<Text> = [
+    "period=month-3", "period=week-23", "payer=unassigned", "payer=discovery", "service=gpu-plan",
+    "service=compute-plan", "intake=no-owner", "outlet=kubernetes",
+  ]
+  for other in others {
+    tab.visit("/?{other}")
+    before = idle_amounts(tab)
+    tab.click("Unused prepaid spending")
+    expect before.sum() > 0 and idle_amounts(tab) == before
+  }
+}
+
 test "all idle cost is told apart in the summary and the download, whoever pays for it" {
   set_time_limit(180s)
   books = Ledger(invent_bill(1))

@@ -77,6 +77,14 @@ pub spec fn matching_cents(shares: [Share], filter: Filter) -> Int {
   shares.sum(share => if filter.matches(share) { share.cents } else { 0 })
 }
 
+pub spec fn cents_such_that(entries: [Entry], period: Period, counts: fn(Share) -> Bool) -> Int {
+  entries.sum(entry => if period.has(entry.charge.origin.day) {
+    entry.shares.sum(share => if counts(share) { share.cents } else { 0 })
+  } else {
+    0
+  })
+}
+
 // The part of a total that's of one kind.
 pub spec fn cents_of_kind(entries: [Entry], period: Period, filter: Filter, kind: Kind) -> Int {
   entries.sum(entry => if period.has(entry.charge.origin.day) {
@@ -123,15 +131,36 @@ pub fn Ledger.totals_by<K: Key + Owned + Copy>(
   group_of: fn(Share) -> K,
 ) -> Map<K, Int> {
   claim result.values().sum() == cents_where(@entries, period, filter)
+  claim every group: K {
+    (result.get(group) else 0)
+      == cents_such_that(@entries, period, it => filter.matches(it) and group_of(it) == group)
+  }
 
   var totals = Map<K, Int>()
   for done, entry in @entries {
     invariant totals.values().sum() == cents_where(@entries[..done], period, filter)
+    invariant every group: K {
+      (totals.get(group) else 0) == cents_such_that(
+        @entries[..done],
+        period,
+        it => filter.matches(it) and group_of(it) == group,
+      )
+    }
 
     if not period.has(entry.charge.origin.day) { continue }
     spec so_far = totals.values().sum()
+    spec before = totals
     for at, share in entry.shares {
       invariant totals.values().sum() == so_far + matching_cents(entry.shares[..at], filter)
+      invariant every group: K {
+        (totals.get(group) else 0)
+          == (before.get(group) else 0)
+            + entry.shares[..at].sum(it => if filter.matches(it) and group_of(it) == group {
+              it.cents
+            } else {
+              0
+            })
+      }
 
       if filter.matches(share) { totals.get_or_insert(group_of(share), 0) += share.cents }
     }
@@ -140,8 +169,17 @@ pub fn Ledger.totals_by<K: Key + Owned + Copy>(
   totals
 }
 
+// Choosing unused prepaid asks for idle cost, so it rules none out.
+spec fn is_unassigned_idle(share: Share, filter: Filter) -> Bool {
+  share.is_unused
+    and share.route.team() is none
+    and every facet in filter.facets { facet == :kind(:unused) or facet.matches(share) }
+}
+
 // Idle hours that no team pays for are of the kind `unassigned`, and not `unused`.
 pub fn Ledger.unassigned_idle(self, period: Period, filter: Filter) -> Int {
+  claim result == cents_such_that(@entries, period, it => is_unassigned_idle(it, filter))
+
   @totals_by(period, filter, it => it.is_unused and it.kind() == :unassigned).get(true) else 0
 }
 
