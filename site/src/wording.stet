@@ -72,6 +72,8 @@ pub fn full_label(facet: Facet) -> Text {
 
 pub fn adoption_label(item: Str, team: Team) -> Text { "{team.label} adopted {item}" }
 
+pub fn more_idle_note(cents: Int) -> Text { "Another {dollars(cents)} is idle and unassigned" }
+
 // Whose costs are showing.
 pub fn subject(filters: Filter) -> Text {
   payer = filters.choice(:payer)

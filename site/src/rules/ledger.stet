@@ -180,7 +180,8 @@ spec fn is_unassigned_idle(share: Share, filter: Filter) -> Bool {
 pub fn Ledger.unassigned_idle(self, period: Period, filter: Filter) -> Int {
   claim result == cents_such_that(@entries, period, it => is_unassigned_idle(it, filter))
 
-  @totals_by(period, filter, it => it.is_unused and it.kind() == :unassigned).get(true) else 0
+  others = Filter { facets: filter.facets.filter(facet => facet != :kind(:unused)) }
+  @totals_by(period, others, it => it.is_unused and it.kind() == :unassigned).get(true) else 0
 }
 
 pub data Subtotal { key facet: Facet, amount: Breakdown }

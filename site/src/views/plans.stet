@@ -2,7 +2,7 @@ import ../rules/calendar { day_label, weeks }
 import ../rules/company { Service }
 import ../rules/filter { Filter }
 import ../state
-import ../wording { dollars, percent }
+import ../wording { dollars, more_idle_note, percent }
 import ./bars { StackedBar, bar_tip }
 
 pub view Plans() {
@@ -24,6 +24,13 @@ view PlanRow(plan: Service) {
   live idle = @by_idleness.get(true) else 0
   live billed = state.books.breakdown(state.period, Filter.only(:service(plan))).total()
 
+  // Under any other filter, a plan's own idle figure already has what's unassigned.
+  live more_idle = if state.filters.facets.has(:kind(:unused)) {
+    state.books.unassigned_idle(state.period, @scope)
+  } else {
+    0
+  }
+
   if @billed == 0 { return }
   <div class="plan">
     <button
@@ -42,6 +49,11 @@ view PlanRow(plan: Service) {
         "That’s {percent(@used + @idle, @billed)} of the plan’s {dollars(@billed)}"
       }
     </small>
+    if @more_idle > 0 {
+      <p class="note more-idle kind-unassigned">
+        <i class="swatch"></i>" {more_idle_note(@more_idle)}"
+      </p>
+    }
   </div>
 }
 

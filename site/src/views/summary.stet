@@ -1,6 +1,6 @@
 import ../rules/share { Kind }
 import ../state
-import ../wording { dollars, full_label, growth, percent, subject }
+import ../wording { dollars, full_label, growth, more_idle_note, percent, subject }
 import ./reasons { MainReason }
 
 table meaning(kind: Kind) -> Str {
@@ -42,11 +42,7 @@ view KindTile(kind: Kind, cents: Int, total: Int) {
     0
   }
 
-  live note = if @more_idle > 0 {
-    "Another {dollars(@more_idle)} is idle and unassigned"
-  } else {
-    Text(meaning(kind))
-  }
+  live note = if @more_idle > 0 { more_idle_note(@more_idle) } else { Text(meaning(kind)) }
 
   <button
     class="plain tile kind-{kind.name}"
