@@ -147,7 +147,7 @@ test "a team's lead is told why her bill grew" {
   expect tab.texts(css(".answer div")) == [
     "Own spending +$1,550.00",
     "Platform prices $0.00",
-    "Meter outages −$161.00",
+    "Meter outages −$161.00 Estimate",
     "Calendar +$373.00",
   ]
   expect tab.texts(css(".balance b"))[1] == "$885.00"
@@ -344,7 +344,7 @@ test "the answer is copied as plain text" {
 
     Own spending: +$1,550.00
     Platform prices: $0.00
-    Meter outages: −$161.00
+    Meter outages: −$161.00, an estimate
     Calendar: +$373.00
 
     Reasons:
@@ -390,6 +390,47 @@ test "the copy names each filter, and there's none without an earlier period" {
   expect copy_lines(tab).last() == "Nothing rose or fell."
   tab.click("Week of Dec 1")
   expect not tab.is_visible("Copy this answer")
+}
+
+test "an estimate is marked, and comes with what the team really paid" {
+  set_time_limit(120s)
+  tab = open_tab("/?payer=search&period=week-23")
+  kubernetes = reason("Inherited from Kubernetes")
+  for words in [
+    "−$14.89",
+    "$307.40 → $305.27 a day",
+    "Estimate",
+    "Really paid $267.52 → $124.78 a day",
+  ] {
+    expect tab.has_text(kubernetes, words)
+  }
+
+  tab.click(reason("Everything else"))
+  expect tab.texts(css(".folded b")) == ["Reserved compute, left idle"]
+  marked: List<Text> = [
+    "Inherited from Build farm", "Inherited from Data lake", "Inherited from Kubernetes",
+    "Inherited from Monitoring", "Meter outages", "Reserved compute, left idle",
+  ]
+  expect tab.texts(css(".about:has(.estimate) b")).sorted() == marked
+  expect tab.texts(css(".about:has(.paid) b")).sorted()
+    == marked.filter(it => it != "Meter outages")
+  expect tab.texts(css(".about:not(:has(.estimate)) b")).sorted()
+    == ["Everything else", "Query servers", "Reserved GPUs", "Reserved compute", "Search index"]
+
+  lines = copy_lines(tab)
+  at = lines.find_where(it => it.starts_with("• Inherited from Kubernetes")) else panic("no reason")
+  expect lines[at].contains("−$14.89, an estimate ($307.40 → $305.27 a day")
+  expect lines[at + 1] == "    Really paid $267.52 → $124.78 a day"
+
+  tab.click("Week of Apr 27")
+  expect tab.count(css(".estimate, .paid")) == 0
+  expect not copy_lines(tab).any(it => it.contains("estimate") or it.contains("Really paid"))
+}
+
+test "the biggest reason is marked if it's an estimate" {
+  tab = open_tab("/?payer=mobile")
+  expect tab.texts(css(".main-reason"))
+    == ["Biggest reason: Inherited from Kubernetes, +$2,547.71. Estimate See why"]
 }
 
 type RefusingCopier {}
