@@ -12,7 +12,7 @@ import ./wording {
   adoption_label, dollars, full_label, signed_dollars, subject, unit_price, units_a_day,
 }
 
-pub data Part { key label: Text, cents: Int, detail: Text? = none }
+pub data Part { key label: Text, cents: Int, detail: Text? = none, is_estimate: Bool = false }
 
 pub data Reason {
   key title: Text,
@@ -21,6 +21,7 @@ pub data Reason {
   kind: Kind? = none,
   parts: List<Part> = [],
   is_estimate: Bool = false,
+  paid: Text? = none,
 }
 
 // The whole answer as plain text, for someone who can't see the page.
@@ -50,8 +51,9 @@ pub fn answer_text(
   reasons = in_order(driver_reasons(found, books.bill) + standing_reasons(found))
   text.add(if reasons.is_empty() { "\nNothing rose or fell.\n" } else { "\nReasons:\n" })
   for reason in reasons {
-    mark = if reason.is_estimate { ", an estimate" } else { "" }
-    text.add("• {reason.title}: {signed_dollars(reason.change.cents)}{mark} ({reason.detail})\n")
+    amount = marked_amount(reason.change.cents, reason.is_estimate)
+    text.add("• {reason.title}: {amount} ({reason.detail})\n")
+    if reason.paid is some(paid) { text.add("    {paid}\n") }
     for part in reason.parts { text.add("    {part_line(part)}\n") }
   }
 
@@ -59,8 +61,12 @@ pub fn answer_text(
   text
 }
 
+fn marked_amount(cents: Int, is_estimate: Bool) -> Text {
+  "{signed_dollars(cents)}{if is_estimate { ", an estimate" } else { "" }}"
+}
+
 fn part_line(part: Part) -> Text {
-  line = "{part.label}: {signed_dollars(part.cents)}"
+  line = "{part.label}: {marked_amount(part.cents, part.is_estimate)}"
   if part.detail is some(detail) { "{line} ({detail})" } else { line }
 }
 
@@ -86,7 +92,11 @@ pub fn subtotals(found: Explanation) -> List<Part> {
   [
     Part { label: "Own spending", cents: sums.own_spending },
     Part { label: "Platform prices", cents: sums.platform_prices },
-    Part { label: "Meter outages", cents: sums.meter_outages },
+    Part {
+      label: "Meter outages",
+      cents: sums.meter_outages,
+      is_estimate: sums.meter_outages != 0,
+    },
     Part { label: "Calendar", cents: sums.calendar },
   ]
 }
@@ -126,7 +136,7 @@ fn calendar_reason(found: Explanation) -> Reason {
 }
 
 fn describe(driver: Driver, periods: Periods, original: Bill) -> Reason {
-  var detail = "{daily(driver.before, periods.earlier)} → {daily(driver.now, periods.later)} a day"
+  var detail = daily_costs(driver.before, driver.now, periods)
   if driver.cause.source is :platform(platform) {
     for period in [periods.earlier, periods.later] {
       days = original.unmetered_days(platform, period).size
@@ -136,12 +146,15 @@ fn describe(driver: Driver, periods: Periods, original: Bill) -> Reason {
     }
   }
 
+  paid = "Really paid {daily_costs(driver.paid.before, driver.paid.now, periods)}"
   Reason {
     title: title(driver.cause),
     detail,
     change: driver.change,
     kind: main_kind(driver),
     parts: describe_parts(driver, periods),
+    is_estimate: driver.is_estimate(),
+    paid: if driver.is_estimate() { paid } else { none },
   }
 }
 
@@ -168,6 +181,10 @@ fn describe_parts(driver: Driver, periods: Periods) -> List<Part> {
     ]
     else => []
   }
+}
+
+fn daily_costs(before: Int, now: Int, periods: Periods) -> Text {
+  "{daily(before, periods.earlier)} → {daily(now, periods.later)} a day"
 }
 
 fn daily(cents: Int, period: Period) -> Text {

@@ -452,7 +452,7 @@ test "the answer fits a phone, with its reasons open" {
   tab.click(reason("Inherited from Kubernetes"))
   tab.click(reason("Everything else"))
   expect not tab.overflows_horizontally(
-    css("html, .reasons, .answer dd, .reasons strong, .part, .behind")
+    css("html, .reasons, .answer dd, .reasons strong, .paid, .part, .behind")
   )
 }
 
@@ -848,7 +848,7 @@ test "an adopted charge is in its team's reasons" {
   tab.click("Filter to Search")
   expect tab.texts(css(".reasons h2")) == ["Why it grew by $1,767.00"]
   expect tab.texts(css(".comparison")) == ["▲ 16% · $11,340.00 in April"]
-  expect tab.texts(css(".answer dd")) == ["+$1,550.00", "$0.00", "−$161.00", "+$378.00"]
+  expect tab.texts(css(".answer dd")) == ["+$1,550.00", "$0.00", "−$161.00 Estimate", "+$378.00"]
   tab.click(reason("A longer month"))
   expect tab.texts(css(".behind li")).size == 5
   expect tab.texts(css(".behind li")).last() == "Forgotten disks +$5.00"

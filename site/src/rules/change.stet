@@ -3,9 +3,9 @@ import ./bill { Bill }
 import ./calendar { Period }
 import ./company { Platform, Team }
 import ./comparison { Change, Cost, Periods, stretched }
-import ./driver { Cause, Driver, Line, divides_by_use, is_change_of_rate }
+import ./driver { Cause, Driver, Line, Paid, divides_by_use, is_change_of_rate }
 import ./filter { Filter }
-import ./ledger { Ledger, cents_where }
+import ./ledger { Ledger, cents_such_that, cents_where }
 import ./money { is_in_proportion }
 import ./share { Share }
 
@@ -63,6 +63,14 @@ pub fn explain_to_team(
     divides_by_use(driver, Periods { earlier, later }, estimate.bill, filters.team())
   }
 
+  claim every driver in result.drivers {
+    before = really_paid(books, earlier, filters, driver.cause)
+    now = really_paid(books, later, filters, driver.cause)
+    driver.paid.before == before
+      and driver.paid.now == now
+      and driver.is_estimate() == (driver.before != before or driver.now != now)
+  }
+
   claim result.outages is some(rest)
     and rest.cents
       == beyond_calendar(books, earlier, later, filters)
@@ -71,10 +79,18 @@ pub fn explain_to_team(
   periods = Periods { earlier, later }
   real = list_lines(books, periods, filters).map(line => line.cost)
   estimated = list_lines(estimate, periods, filters)
+  (paid_before, paid_now) =
+    (paid_by_cause(books, earlier, filters), paid_by_cause(books, later, filters))
+  drivers = find_drivers(estimated, periods, estimate.bill, filters.team())
+    .map(it => it.beside(Paid {
+      before: paid_before.get(it.cause) else 0,
+      now: paid_now.get(it.cause) else 0,
+    }))
+
   Explanation {
     periods,
     calendar: periods.extra_days(real),
-    drivers: find_drivers(estimated, periods, estimate.bill, filters.team()),
+    drivers,
     outages: periods.beyond_estimate(real, estimated.map(line => line.cost)),
   }
 }
@@ -103,12 +119,34 @@ spec fn beyond_calendar(books: Ledger, earlier: Period, later: Period, filters: 
     - stretched(Periods { earlier, later }, cents_where(books.entries, earlier, filters))
 }
 
+spec fn really_paid(books: Ledger, period: Period, filters: Filter, cause: Cause) -> Int {
+  own_plans = plans_of_team(books, filters)
+  cents_such_that(
+    books.entries,
+    period,
+    it => filters.matches(it) and cause_of(it, filters, own_plans) == cause,
+  )
+}
+
+fn paid_by_cause(books: Ledger, period: Period, filters: Filter) -> Map<Cause, Int> {
+  claim every cause: Cause {
+    (result.get(cause) else 0) == really_paid(books, period, filters, cause)
+  }
+
+  own_plans = plans_of_team(books, filters)
+  books.totals_by(period, filters, it => cause_of(it, filters, own_plans))
+}
+
+fn plans_of_team(books: Ledger, filters: Filter) -> Set<Text> {
+  filters.team().map(team => books.bill.plans_bought_by(:team(team))) else Set()
+}
+
 // Each line has the cost of just one of the periods.
 fn list_lines(books: Ledger, periods: Periods, filters: Filter) -> List<Line> {
   claim result.sum(it => it.cost.before) == cents_where(books.entries, periods.earlier, filters)
   claim result.sum(it => it.cost.now) == cents_where(books.entries, periods.later, filters)
 
-  own_plans = filters.team().map(team => books.bill.plans_bought_by(:team(team))) else Set()
+  own_plans = plans_of_team(books, filters)
   before = books.totals_by(periods.earlier, filters, it => blank_line(it, filters, own_plans))
   now = books.totals_by(periods.later, filters, it => blank_line(it, filters, own_plans))
   before.map((line, cents) => Line { ..line, cost: Cost { item: line.cost.item, before: cents } })

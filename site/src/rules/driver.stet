@@ -18,11 +18,16 @@ pub type Parts =
   | usage(own_use: Int, price: Int, units: Units)
   | hours(drawn: Int, idle: Int)
 
-// `change` leaves out what's due only to the periods' lengths.
+// What a cause really cost in each period.
+pub data Paid { before: Int, now: Int }
+
+// `change` leaves out what's due only to the periods' lengths. It's worked out from `before` and
+// `now`, which for a team are estimates.
 pub type Driver {
   pub readonly cause: Cause,
   pub readonly before: Int,
   pub readonly now: Int,
+  pub readonly paid: Paid,
   pub readonly change: Change,
   pub readonly parts: Parts,
 }
@@ -96,8 +101,13 @@ pub fn Driver.new(
     else => :whole
   }
 
-  Driver { cause, before, now, change, parts }
+  Driver { cause, before, now, paid: Paid { before, now }, change, parts }
 }
+
+// This is for a driver whose lines came from an estimate.
+pub fn Driver.beside(take self, paid: Paid) -> Driver { Driver { ..self, paid } }
+
+pub fn Driver.is_estimate(self) -> Bool { @paid != Paid { before: @before, now: @now } }
 
 fn units_used(metered: Bill, platform: Platform, team: Team, periods: Periods) -> Units {
   Units {

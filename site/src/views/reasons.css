@@ -31,6 +31,7 @@ summary:hover b { text-decoration: underline; }
 .arrow { position: absolute; inset: 0.2rem auto auto -1.25rem; color: var(--muted-foreground); }
 details[open] > summary .arrow { rotate: 90deg; }
 
+.paid { display: block; font-size: 0.8125rem; }
 .part { display: flex; flex-wrap: wrap; align-items: baseline; gap: 0 0.5rem; margin-top: 0.1rem; font-size: 0.8125rem; }
 
 .reason-list { --indent: 1.25rem; }

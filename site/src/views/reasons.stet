@@ -111,7 +111,13 @@ view WhoseDoing(found: Explanation) {
   if @sums.is_empty() { return }
   <dl class="stats answer">
     for sum in @sums {
-      <div><dt>{sum.label}</dt><dd><Amount cents={sum.cents}/></dd></div>
+      <div>
+        <dt>{sum.label}</dt>
+        <dd>
+          <Amount cents={sum.cents}/>
+          if sum.is_estimate { " " <EstimateMark/> }
+        </dd>
+      </div>
     }
   </dl>
 }
@@ -127,6 +133,7 @@ view ReasonRow(reason: Reason, scale: Scale) {
       <b>{reason.title}</b>
       if reason.is_estimate { " " <EstimateMark/> }
       <small>{reason.detail}</small>
+      if reason.paid is some(paid) { <span class="paid">{paid}</span> }
       for part in reason.parts {
         <span class="part">
           <span>"{part.label} " <Amount cents={part.cents}/></span>
