@@ -269,6 +269,22 @@ test "whatever an outage alone has changed, the page names the outage" {
   }
 }
 
+test "no outage is named for a charge that never reaches it" {
+  set_time_limit(120s)
+  (sample, rise) = each(("1", "$136.73"), ("round", "$10.00"))
+  tab = open_tab("/?bill={sample}&payer=unassigned&outlet=legacy-vpn")
+  expect tab.texts(css(".reasons h2")) == ["Why it grew by {rise}"]
+  expect not tab.has_text(css(".reasons"), "was unmetered")
+  expect not copy_lines(tab).any(it => it.contains("was unmetered"))
+}
+
+test "an outage is named for costs that were billed to its platform, or can reach it" {
+  set_time_limit(120s)
+  tab = open_tab(each("/?payer=unassigned&service=network", "/?payer=search&outlet=monitoring"))
+  note = "Kubernetes was unmetered for 5 days in May."
+  expect tab.has_text(css(".reasons"), note) and copy_lines(tab).any(it => it.starts_with(note))
+}
+
 fn cents_in(text: Str) -> Int {
   digits = text.bytes.filter(it => it.is_digit()).utf8_lossy().to_int() else panic("no amount")
   if text.starts_with("−") { -digits } else { digits }
