@@ -4,7 +4,7 @@ import ./calendar { Period }
 import ./company { Platform, Team }
 import ./comparison { Change, Cost, Periods, stretched }
 import ./driver { Cause, Driver, Line, Paid, divides_by_use, is_change_of_rate }
-import ./filter { Filter }
+import ./filter { Dimension, Filter }
 import ./ledger { Ledger, cents_such_that, cents_where }
 import ./money { is_in_proportion }
 import ./share { Share }
@@ -229,14 +229,16 @@ pub fn Explanation.answer(self) -> Answer? {
 pub data Outage { platform: Platform, period: Period, days: Int }
 
 // Returns the outages that can have moved the matching costs between these periods. Platforms serve
-// each other, so that includes those of a platform that no matching share names.
+// each other, so that includes those of a platform that they can reach, but no matching share
+// names.
 pub fn outages_behind(books: Ledger, periods: [Period], filters: Filter) -> List<Outage> {
   // A meter decides only where a shared cost goes, once it has been billed.
   if filters.facets.all(it => it is :service(_) | :intake(_)) { return [] }
-  if not periods.any(period => has_shared_costs(books, period, filters)) { return [] }
 
+  reached = books.bill.reached_from(billed_platforms(books, periods, filters), periods)
   var found = List<Outage>()
   for platform in Platform.all {
+    if not reached.has(platform) { continue }
     outages = periods.map(period => Outage {
       platform,
       period,
@@ -251,6 +253,9 @@ pub fn outages_behind(books: Ledger, periods: [Period], filters: Filter) -> List
   found
 }
 
-fn has_shared_costs(books: Ledger, period: Period, filters: Filter) -> Bool {
-  books.totals_by(period, filters, it => it.route is :shared(_, _, _)).has(true)
+fn billed_platforms(books: Ledger, periods: [Period], filters: Filter) -> List<Platform> {
+  intakes = periods.flat_map(
+    period => books.totals_by(period, filters, it => Dimension.intake.facet_of(it)).keys()
+  )
+  Platform.all.filter(platform => intakes.has(:intake(:platform(platform))))
 }
