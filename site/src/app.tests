@@ -676,6 +676,30 @@ test "a prepaid charge is traced to its hours, and starts afresh when it's reope
   expect tab.texts(css(".route small")) == ["155 of 310 hours went unused", "Drew 93 of 310 hours"]
 }
 
+test "one day of a plan lists who drew its hours, whatever the filters" {
+  set_time_limit(120s)
+  tab = open_tab(each("/", "/?payer=mobile"))
+  tab.resize(390, 800)
+  tab.click("Trace Reserved compute")
+  expect tab.count(css(".hours")) == 0
+  tab.click(css(".day:nth-child(11)"))
+  expect tab.is_visible("How it was divided on May 11")
+  expect tab.texts(css(".hours"))
+    == ["The plan’s 9,600 hours: Kubernetes 5,451 · Search 1,280 · Build farm 1,172 · 1,697 idle"]
+  expect not tab.overflows_horizontally(css("dialog, .hours"))
+}
+
+test "a plan that reaches no platform lists its hours too, and other charges have none" {
+  tab = open_tab("/?bill=round")
+  tab.click("Trace Reserved GPUs")
+  tab.click("May 11: $100.00")
+  expect tab.texts(css(".hours")) == ["The plan’s 10 hours: Search 3 · Checkout 2 · 5 idle"]
+  tab.click("Close")
+  tab.click("Trace Cluster nodes")
+  tab.click("May 11: $300.00")
+  expect tab.count(css(".hours")) == 0 and tab.count(css(".readings")) == 2
+}
+
 test "going back closes an open trace" {
   tab = open_tab("/?bill=round")
   tab.click("April")

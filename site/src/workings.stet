@@ -1,5 +1,5 @@
 // Puts a share's route, and the arithmetic behind it, into words.
-import ./rules/bill { Bill, Meters, usage }
+import ./rules/bill { Bill, Coverage, Meters, Reading, usage }
 import ./rules/company { Platform, Team }
 import ./rules/ledger { Entry }
 import ./rules/share { Share }
@@ -37,7 +37,17 @@ pub fn working(part: Share, entries: [Entry], original: Bill) -> Text {
 
 pub fn list_readings(meters: Meters, platform: Platform) -> Text {
   readings = meters.get(platform) else return "nothing was recorded"
-  readings.map(it => "{it.user.label()} {it.units.with_commas()}").join(" · ")
+  readings.map(reading_label).join(" · ")
+}
+
+// The largest draw comes first.
+pub fn list_hours(plan: Coverage) -> Text {
+  draws = plan.draws.sorted_by(it => -it.units).map(reading_label)
+  (draws + ["{plan.idle().with_commas()} idle"]).join(" · ")
+}
+
+fn reading_label(reading: Reading) -> Text {
+  "{reading.user.label()} {reading.units.with_commas()}"
 }
 
 fn direct_working(part: Share, team: Team, entries: [Entry]) -> Text {

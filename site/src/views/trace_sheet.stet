@@ -13,7 +13,7 @@ import ../rules/share { Kind, Share }
 import ../rules/tracing { entries_for, trace_entries }
 import ../state
 import ../wording { dollars }
-import ../workings { list_readings, route_label, working }
+import ../workings { list_hours, list_readings, route_label, working }
 import ./bars { StackedBar, percent_of }
 
 data RouteRow { route: Text, payer: Text, kind: Kind, how: Text, cents: Int }
@@ -168,10 +168,16 @@ view Routes(entries: [Entry]) {
   </data_table.Table>
 }
 
-// The meters of every platform that a day's routes name, including their use of each other.
+// A plan's hours, and the meters of every platform that a day's routes name, including their use of
+// each other. No filter applies to them.
 view Readings(entry: Entry) {
   live meters = state.books.bill.meters_on(entry.charge.origin.day)
 
+  if entry.charge.coverage is some(plan) {
+    <p class="note hours">
+      <b>"The plan’s {plan.capacity.with_commas()} hours: "</b>{list_hours(plan)}
+    </p>
+  }
   for platform in Platform.all if entry.shares.any(it => it.route.touches(platform)) {
     <p class="note readings">
       <b>"{platform.label}, in {platform.unit}: "</b>{list_readings(@meters, platform)}
