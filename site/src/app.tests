@@ -735,6 +735,14 @@ test "the flow chart doesn't stay dimmed after a stop's filter is undone" {
   expect tab.count(css(".lit")) == 6
 }
 
+test "on paper, the flow ends with the team's name and amount" {
+  tab = open_tab("/?payer=discovery")
+  tab.resize(720, 1000)
+  tab.set_printing(true)
+  expect tab.texts(css(".stop-payer")) == ["Discovery $73.6k"]
+  expect not tab.overflows_horizontally(css("html, .scroller"))
+}
+
 test "clicking about at random breaks nothing" {
   set_time_limit(180s)
   open_tab("/?bill=round").run_random_steps(30)
