@@ -14,6 +14,13 @@ MODES = {
     "in dark high contrast": {"forced": "active", "scheme": "dark"},
 }
 
+# Between them, these draw every kind of spending, and have each sort of control chosen.
+ADDRESSES = [
+    "/?payer=discovery",
+    "/?kind=unused-prepaid&adopt=Forgotten+disks:search",
+    "/?period=week-22&payer=unassigned&kind=unassigned&service=compute-plan&outlet=kubernetes",
+]
+
 
 def faults(tab, scope):
     tab.run(CHECKS)
@@ -22,12 +29,22 @@ def faults(tab, scope):
         shapes = tab.run(f"noteShapes({json.dumps(scope)})")
         assert shapes > 0, "there's nothing to check"
         tab.emulate(**mode)
-        for fault in tab.run(f"[...new Set([...lostShapes(), ...faintWords({json.dumps(scope)})])]"):
+        for fault in tab.run(f"[...lostShapes(), ...faintWords({json.dumps(scope)})]"):
             yield f"{name}, {fault}"
 
 
 with open_tab() as tab:
-    tab.visit("/?payer=discovery", width=720)
-    found = list(faults(tab, ".weeks, .by-payer, .legend"))
+    found = []
+    for address in ADDRESSES:
+        tab.visit(address, width=720)
+        found += faults(tab, "body")
 
-sys.exit("\n".join(found) or None)
+    # A trace, with a day picked on which some of the plan was unassigned.
+    tab.visit("/", width=720)
+    for selector in ['[aria-label="Trace Reserved compute"]', ".day:nth-child(11)"]:
+        tab.wait_for(selector)
+        tab.run(f"document.querySelector({json.dumps(selector)}).click()")
+    tab.wait_for(".hours")
+    found += faults(tab, "dialog")
+
+sys.exit("\n".join(dict.fromkeys(found)) or None)

@@ -743,6 +743,28 @@ test "on paper, the flow ends with the team's name and amount" {
   expect not tab.overflows_horizontally(css("html, .scroller"))
 }
 
+// A4 with half-inch margins is 698 pixels wide, and Letter with none is 816.
+test "on paper, every label of any flow is whole, and clear of the others" {
+  set_time_limit(120s)
+  tab = open_tab(
+    each("/", "/?payer=discovery", "/?payer=unassigned", "/?bill=round&period=week-23")
+  )
+  tab.set_printing(true)
+  for width in [698, 720, 816] {
+    tab.resize(width, 1000)
+    wait(1s)
+    frame = tab.bounding_box(css(".scroller"))
+    labels = tab.bounding_boxes(css(".chart .tag, .chart .heading"))
+    expect labels.size == tab.count(css(".stop")) + 4
+    for at, label in labels {
+      expect frame.x <= label.x and label.x + label.width <= frame.x + frame.width
+      expect not labels[..at].any(other => other.overlaps(label))
+    }
+
+    expect not tab.overflows_horizontally(css("html"))
+  }
+}
+
 test "clicking about at random breaks nothing" {
   set_time_limit(180s)
   open_tab("/?bill=round").run_random_steps(30)
