@@ -46,6 +46,22 @@ body { background: light-dark(#f3f4f8, #0e1015); font-variant-numeric: tabular-n
   background: var(--paint);
 }
 
+/* Paper and high contrast drop backgrounds, and a swatch or a chart's shape is nothing else. */
+.swatch, .painted { print-color-adjust: exact; forced-color-adjust: none; }
+
+@media (forced-colors: active) {
+  /* A bar that isn't the chosen one fades less. */
+  :root { --dimmed: 0.7; }
+
+  /* The look gives a chosen button a pair of colors, and our own styles would replace just one. */
+  :is(.plain, .link)[aria-pressed="true"]:not(.painted) {
+    forced-color-adjust: auto;
+    color: ButtonText;
+    background: ButtonFace;
+    &:not(:focus-visible) { outline: 3px solid Highlight; outline-offset: -1px; }
+  }
+}
+
 .dashboard, .band { display: grid; grid-template-columns: minmax(0, 1fr); gap: 0.9rem; }
 .dashboard { padding: 0.9rem var(--page-margin) 3rem; }
 .preface { display: flex; flex-wrap: wrap; align-items: center; justify-content: space-between; gap: 0.5rem; }
@@ -61,6 +77,9 @@ body { background: light-dark(#f3f4f8, #0e1015); font-variant-numeric: tabular-n
   border: 1px solid var(--border);
   border-radius: 0.8rem;
 }
+
+/* Only the long lists run on from one sheet of paper to the next. */
+.panel:not(.reasons, .charges) { break-inside: avoid; }
 
 .panel h2 { margin: 0; font-size: 1rem; }
 .panel hgroup p, .note { margin: 0; color: var(--muted-foreground); font-size: 0.8125rem; }

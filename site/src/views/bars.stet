@@ -4,7 +4,7 @@ import ../wording { dollars }
 
 // A bar with a segment for each kind. It fills its box when the amount is as large as `scale`.
 pub view StackedBar(amount: Breakdown, scale: Int, is_upright: Bool = false) {
-  <span class="bar" class.upright={is_upright}>
+  <span class="bar painted" class.upright={is_upright}>
     for kind in Kind.all if amount.part(kind) > 0 {
       <i class="kind-{kind.name}" style.flex-basis="{percent_of(amount.part(kind), scale)}%"></i>
     }

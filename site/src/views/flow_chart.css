@@ -55,3 +55,10 @@ path { fill: var(--kind); transition: d var(--glide); }
 .stop-service .tag, .stop-intake .tag { right: calc(100% + 3px); left: auto; text-align: right; }
 .stop-service small, .stop-payer small { display: block; }
 .stop:hover .tag, .stop[aria-pressed="true"] .tag { background: var(--foreground); color: var(--card); }
+
+/* Paper can't scroll, so the chart narrows, and leaves room for the labels at each end. */
+@media print {
+  .scroller { overflow: visible; break-inside: avoid; }
+  .chart { min-width: 0; margin-inline: 3rem 2rem; }
+  .narrow-only { display: none; }
+}

@@ -81,7 +81,7 @@ view Drawing() {
 
 view Stop(node: Node, height: F64, on.point: Bool) {
   <button
-    class="plain stop stop-{node.facet.dimension().name}"
+    class="plain painted stop stop-{node.facet.dimension().name}"
     class.kind-unassigned={node.facet == :payer(:nobody)}
     style.left="{column_lefts[node.column]}%"
     style.top="{node.top}px"

@@ -62,7 +62,7 @@ view Strip(plan: Service, scope: Filter) {
   live costs = weeks.map(week => state.books.breakdown(week, Filter.only(:service(plan))).total())
   live amounts = weeks.map(week => state.books.breakdown(week, scope))
 
-  <div class="strip" role="img" aria-label="{plan.label}, week by week">
+  <div class="strip painted" role="img" aria-label="{plan.label}, week by week">
     for at, week in weeks key at {
       <span data-tip={bar_tip("Week of {day_label(week.first())}", @amounts[at])}>
         <StackedBar amount={@amounts[at]} scale={@costs[at]} is_upright={true}/>

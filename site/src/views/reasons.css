@@ -3,7 +3,7 @@
 header { display: flex; flex-wrap: wrap; align-items: start; justify-content: space-between; gap: 0.5rem; }
 hgroup { flex: 1 1 18rem; }
 
-.answer { grid-template-columns: repeat(4, minmax(0, 1fr)); gap: 0.5rem; margin: 0; }
+.answer { grid-template-columns: repeat(4, minmax(0, 1fr)); gap: 0.5rem; margin: 0; break-inside: avoid; }
 .answer div { gap: 0; padding: 0.5rem 0.7rem; border: 0; border-radius: 0.5rem; background: var(--secondary); }
 .answer dt { font-size: 0.8125rem; }
 .answer dd { font-size: 1.1rem; }
@@ -22,6 +22,7 @@ summary {
   padding: 0.5rem 0;
   font-weight: inherit;
   cursor: pointer;
+  break-inside: avoid;
 }
 
 summary::before, summary::after { content: none; }

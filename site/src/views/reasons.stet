@@ -170,7 +170,7 @@ view Opener(cents: Int, scale: Scale, about: view(), children: view(), kind: Kin
         <span class="track">
           <i class="zero" style.left="{percent_of(scale.deepest_fall, scale.span)}%"></i>
           <i
-            class="swing kind-{kind?.name else "none"}"
+            class="swing painted kind-{kind?.name else "none"}"
             style.left="{percent_of(scale.deepest_fall + min(0, cents), scale.span)}%"
             style.width="{percent_of(cents.abs(), scale.span)}%"
           ></i>

@@ -19,7 +19,7 @@ button {
 button > :global(.bar) { grid-column: 1 / -1; }
 button:hover { background: var(--secondary); }
 button[aria-pressed="true"] { background: var(--selected); font-weight: 600; }
-.has-choice [aria-pressed="false"] :global(.bar) { opacity: 0.35; }
+.has-choice [aria-pressed="false"] :global(.bar) { opacity: var(--dimmed, 0.35); }
 
 small { color: var(--muted-foreground); font-size: 0.72rem; }
 b { font-weight: 600; text-align: end; }

@@ -15,7 +15,7 @@ h1 { display: flex; align-items: center; gap: 0.5rem; margin: 0; font-size: 1.1r
 h1 :global(svg) { width: 1.4rem; height: 1.4rem; color: var(--direct); }
 
 .filters { display: flex; flex-wrap: wrap; align-items: center; gap: 0.4rem; outline: none; }
-.filter-chip { border-radius: 1rem; }
+.filter-chip { border-radius: 1rem; print-color-adjust: exact; }
 
 @media (max-width: 40rem) {
   /* The title scrolls away, and the months and filters stay. */

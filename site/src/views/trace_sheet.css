@@ -17,10 +17,14 @@ h2, h3, p { margin: 0; }
 .day { position: relative; flex: 1; min-width: 0; height: auto; padding: 0; border-radius: 3px; }
 .day > span { position: absolute; inset: auto 0 0; border-radius: 3px 3px 0 0; background: var(--accent); }
 .day small { position: absolute; top: 100%; left: 50%; translate: -50%; font-size: 0.65rem; white-space: nowrap; }
-.dimmed:not(:hover) > span { opacity: 0.35; }
+.dimmed:not(:hover) > span { opacity: var(--dimmed, 0.35); }
 
 .route { padding-block: 0.2rem; }
 .route small { display: block; color: var(--muted-foreground); font-weight: 400; }
+
+@media (forced-colors: active) {
+  .day { border: 0; }
+}
 
 @media (max-width: 40rem) {
   .day:not(:nth-child(3n + 1)) small { display: none; }

@@ -115,7 +115,7 @@ view DayBar(entry: Entry, edit day: Day?, scale: Int) {
     aria-pressed={@day == @own_day}
     on.click={@day = if @day == @own_day { none } else { @own_day }}
   >
-    <span style.height="{percent_of(entry.charge.cents, scale)}%">
+    <span class="painted" style.height="{percent_of(entry.charge.cents, scale)}%">
       <StackedBar amount={matching_part(entry)} scale={entry.charge.cents} is_upright={true}/>
     </span>
     <small>"{date_of(@own_day).day}"</small>

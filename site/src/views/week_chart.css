@@ -5,6 +5,11 @@
 .month { top: calc(100% + 0.25rem); left: 10%; white-space: nowrap; }
 
 .week { position: relative; flex: 1; min-width: 0; height: auto; padding: 0; border-radius: 4px 4px 0 0; }
-.week :global(.bar) { position: absolute; inset: 0 10%; width: 80%; opacity: 0.42; }
+.week :global(.bar) { position: absolute; inset: 0 10%; width: 80%; opacity: var(--dimmed, 0.42); }
 .in-period :global(.bar), .week:hover :global(.bar) { opacity: 1; }
 .week:hover, .week[aria-pressed="true"] { background: color-mix(in srgb, var(--direct) 10%, transparent); }
+
+@media (forced-colors: active) {
+  /* The border that a button gets here would look like a bar. */
+  .week { border: 0; }
+}
