@@ -7,6 +7,7 @@ hgroup { flex: 1 1 18rem; }
 .answer div { gap: 0; padding: 0.5rem 0.7rem; border: 0; border-radius: 0.5rem; background: var(--secondary); }
 .answer dt { font-size: 0.8125rem; }
 .answer dd { font-size: 1.1rem; }
+.answer :global(.estimate) { background: var(--card); }
 
 ul { display: grid; margin: 0; padding: 0; list-style: none; }
 
