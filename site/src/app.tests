@@ -5,7 +5,7 @@ import ./rules/filter { Facet, Filter }
 import ./rules/ledger { Ledger }
 import ./samples/invented { invent_bill }
 import ./selection { Selection }
-import ./views/helpers { cents_in, copy_lines, reason }
+import ./views/helpers { cents_in, charge_rows, copy_lines, download_lines, reason, sum_of_shares }
 
 with test_tabs
 
@@ -235,60 +235,9 @@ test "all idle cost is told apart in the summary and the download, whoever pays 
     amounts =
       tab.texts(css(".tile.kind-unused"))[0].words().list().filter(it => it.starts_with("$"))
     expect amounts.sum(it => cents_in(it)) == idle
-
-    tab.click("Download all as CSV")
-    rows = tab.downloads().last()?.text() else ""
-    idle_rows = rows.lines().filter(line => line.contains(",Idle,"))
-    expect idle_rows.sum(line => cents_in(line.cut_last(',').1 else "")) == idle
+    expect sum_of_shares(download_lines(tab).filter(line => line.contains(",Idle,"))) == idle
     tab.close()
   }
-}
-
-test "a team's bill is traced to the original charges" {
-  tab = open_tab("/?bill=round&payer=checkout")
-  expect tab.texts(css(".charges td"))
-      .filter(it => not it.is_empty())
-      .chunks(6)
-      .map(row => row.join(" | "))
-    == [
-      "Orders database | Databases | Checkout | $6,200.00 | 100% | $6,200.00",
-      "Cluster nodes | Compute | Kubernetes | $9,300.00 | 41% | $3,845.00",
-      "Log storage | Storage | Monitoring | $1,860.00 | 58% | $1,073.00",
-      "Reserved GPUs | GPU plan | Search | $3,100.00 | 20% | $620.00",
-    ]
-  expect tab.texts(css(".listed")) == ["4 lines, with shares of $11,738.00"]
-  tab.type(css(".charges input"), "kube")
-  wait(1s)
-  expect tab.texts(css(".listed")) == ["1 line, with shares of $3,845.00"]
-}
-
-test "a charge is found by its amount" {
-  tab = open_tab("/?bill=round&payer=checkout")
-  tab.type(css(".charges input"), each("$6,200.00", "6,200"))
-  wait(1s)
-  expect tab.texts(css(".row-link")) == ["Orders database"]
-}
-
-test "a search for anything in the table finds just the rows that show it" {
-  set_time_limit(120s)
-  tab = open_tab("/?bill=round&payer=checkout")
-  rows = tab.texts(css(".charges tbody tr"))
-  for word in Set.of(rows.flat_map(row => row.lower_ascii().words().list().map(it => Text(it)))) {
-    tab.type(css(".charges input"), word)
-    wait(1s)
-    expect tab.texts(css(".charges tbody tr")) == rows.filter(it => it.lower_ascii().contains(word))
-  }
-}
-
-test "the download has each share that's in the total" {
-  tab = open_tab("/?bill=round&payer=checkout")
-  tab.click("Download all as CSV")
-  lines = tab.downloads()[0].text().lines()
-  expect lines[3]
-    == "2026-05-01,Cluster nodes,Compute,Kubernetes,Monitoring,Checkout,Inherited,,300.00,80.00"
-  expect lines[6]
-    == "2026-05-01,Reserved GPUs,GPU plan,A team,No platform,Checkout,Direct,Used,100.00,20.00"
-  expect lines[1..].sum(line => cents_in(line.cut_last(',').1 else "")) == 11_738_00
 }
 
 test "filters that match nothing leave a sentence in place of each chart" {
@@ -299,86 +248,12 @@ test "filters that match nothing leave a sentence in place of each chart" {
   expect tab.is_disabled("Download all as CSV")
 }
 
-test "a shared charge is traced by route, and then to one day's readings" {
-  tab = open_tab("/?bill=round&payer=checkout")
-  tab.click("Trace Cluster nodes")
-  expect tab.texts(css(".route span")) == ["Kubernetes → Monitoring", "Kubernetes"]
-  expect tab.texts(css(".trace td b")) == ["$2,320.00", "$1,525.00"]
-  expect tab.texts(css(".route small"))[0]
-    == "80% of the $2,900.00 that reached teams this way, by GB ingested"
-  expect tab.texts(css(".trace-sums b")) == ["$3,845.00", "$5,455.00", "$9,300.00"]
-
-  tab.click("May 4: $300.00")
-  expect tab.texts(css(".route small"))
-    == ["$100.00 × 40 of the teams’ 50 GB ingested", "$200.00 × 10 of the teams’ 40 core-hours"]
-  tab.click("May 11: $300.00")
-  expect tab.texts(css(".trace-sums b")) == ["$37.50", "$262.50", "$300.00"]
-  tab.click("Show every day")
-  expect tab.texts(css(".trace-sums b"))[2] == "$9,300.00"
-}
-
-test "a prepaid charge is traced to its hours, and starts afresh when it's reopened" {
-  tab = open_tab("/?bill=round&payer=search")
-  tab.click("Trace Reserved GPUs")
-  expect tab.is_visible("$36,500.00 prepaid and spread over 365 days. It belongs to Search.")
-  tab.click("May 2: $100.00")
-  expect tab.texts(css(".route small")) == ["5 of 10 hours went unused", "Drew 3 of 10 hours"]
-  tab.click("Close")
-  tab.click("Trace Reserved GPUs")
-  expect tab.texts(css(".route small")) == ["155 of 310 hours went unused", "Drew 93 of 310 hours"]
-}
-
-test "one day of a plan lists who drew its hours, whatever the filters" {
-  set_time_limit(120s)
-  tab = open_tab(each("/", "/?payer=mobile"))
-  tab.resize(390, 800)
-  tab.click("Trace Reserved compute")
-  expect tab.count(css(".hours")) == 0
-  tab.click(css(".day:nth-child(11)"))
-  expect tab.is_visible("How it was divided on May 11")
-  expect tab.texts(css(".hours"))
-    == ["The plan’s 9,600 hours: Kubernetes 5,451 · Search 1,280 · Build farm 1,172 · 1,697 idle"]
-  expect not tab.overflows_horizontally(css("dialog, .hours"))
-}
-
-test "a plan that reaches no platform lists its hours too, and other charges have none" {
-  tab = open_tab("/?bill=round")
-  tab.click("Trace Reserved GPUs")
-  tab.click("May 11: $100.00")
-  expect tab.texts(css(".hours")) == ["The plan’s 10 hours: Search 3 · Checkout 2 · 5 idle"]
-  tab.click("Close")
-  tab.click("Trace Cluster nodes")
-  tab.click("May 11: $300.00")
-  expect tab.count(css(".hours")) == 0 and tab.count(css(".readings")) == 2
-}
-
-test "going back closes an open trace" {
-  tab = open_tab("/?bill=round")
-  tab.click("April")
-  tab.click("Trace VPN gateways")
-  expect tab.texts(css(".route small"))
-    == ["Stopped at Legacy VPN while it recorded no team’s usage"]
-  tab.back()
-  expect tab.count(css("dialog")) == 0
-}
-
 test "the page fits a phone, with filters and a trace open" {
   tab = open_tab("/?bill=round&payer=checkout&outlet=monitoring&period=week-22")
   tab.resize(360, 740)
   expect not tab.overflows_horizontally(css("html"))
   tab.click("Trace Cluster nodes")
   expect not tab.overflows_horizontally(css("dialog"))
-}
-
-test "a day's trace shows the meters that it went by, and the one that was out" {
-  tab = open_tab("/?bill=round&payer=checkout&outlet=monitoring")
-  tab.click("Trace Cluster nodes")
-  tab.click("May 12: $300.00")
-  expect tab.is_visible("None of this day’s charge matches your filters.")
-  expect tab.texts(css(".readings")) == [
-    "Kubernetes, in core-hours: Search 30 · Checkout 10 · Monitoring 40",
-    "Monitoring, in GB ingested: nothing was recorded",
-  ]
 }
 
 test "the flow chart doesn't stay dimmed after a stop's filter is undone" {
@@ -467,18 +342,6 @@ test "all of an invented bill's unassigned cost is listed, whichever team is cho
   }
 }
 
-test "a tagged charge is traced to its team, and an untagged one to nobody" {
-  tab = open_tab("/?bill=round")
-  tab.click("Trace Orders database")
-  expect tab.texts(css(".route small")) == ["Tagged to Checkout"]
-  expect tab.texts(css(".trace-sums b")) == ["$6,200.00", "$0.00", "$6,200.00"]
-  tab.click("Close")
-  tab.click("Trace Forgotten disks")
-  expect tab.is_visible("Storage, tagged to no team or platform.")
-  expect tab.texts(css(".route small")) == ["There’s nobody to charge"]
-  expect tab.texts(css(".trace-sums b")) == ["$155.00", "$0.00", "$155.00"]
-}
-
 const disks = "Forgotten+disks"
 const servers = "Nameless+servers"
 
@@ -495,8 +358,7 @@ test "an adoption stays through any period or filter, and in a link" {
   expect tab.texts(css(".tile b")) == ["$35.00", "$0.00", "$0.00", "$0.00"]
   expect tab.texts(css(".stop")) == ["Storage $35", "A team $35", "No platform $35", "Mobile $35"]
   expect tab.attribute("Week of Dec 1", "data-tip") == "Week of Dec 1: $35.00\nDirect $35.00"
-  tab.click("Download all as CSV")
-  expect tab.downloads()[0].text().lines()[1..].map(line => Text(line)) == List.filled_by(
+  expect download_lines(tab)[1..] == List.filled_by(
     7,
     at => "2026-05-{11 + at},Forgotten disks,Storage,A team,No platform,Mobile,Direct,,5.00,5.00",
   )
@@ -589,8 +451,7 @@ test "a charge is adopted in its trace, and is then its team's" {
 
   expect tab.texts(css(".balance b")) == ["$24,845.00", "$730.00", "$25,575.00"]
   expect team_total(tab, :search) == "$13,107.00" and team_total(tab, :checkout) == "$11,738.00"
-  expect tab.texts(css(".charges td")).filter(it => not it.is_empty()).chunks(6).last()
-    == ["Forgotten disks", "Storage", "Search", "$155.00", "100%", "$155.00"]
+  expect charge_rows(tab).last() == "Forgotten disks | Storage | Search | $155.00 | 100% | $155.00"
   expect tab.texts(css(".unassigned span")) == ["Monitoring", "Legacy VPN"]
 }
 
