@@ -43,3 +43,9 @@ test "the download has each share that's in the total" {
     == "2026-05-01,Reserved GPUs,GPU plan,A team,No platform,Checkout,Direct,Used,100.00,20.00"
   expect sum_of_shares(lines[1..]) == 11_738_00
 }
+
+// This is Search's idle $1,550 against its $5,155 of the nodes.
+test "a charge's bar is as long as its share" {
+  tab = open_tab("/?bill=round&payer=search")
+  expect tab.attribute(css(".charges .kind-unused"), "style") == "flex-basis: 30.07%;"
+}

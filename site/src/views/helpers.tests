@@ -26,6 +26,4 @@ pub fn download_lines(tab: BrowserTab) -> List<Text> {
   (tab.downloads().last()?.text() else "").lines().map(line => Text(line))
 }
 
-pub fn sum_of_shares(rows: [Text]) -> Int {
-  rows.sum(row => cents_in(row.cut_last(',').1 else ""))
-}
+pub fn sum_of_shares(rows: [Text]) -> Int { rows.sum(row => cents_in(row.cut_last(',').1 else "")) }

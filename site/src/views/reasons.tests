@@ -118,6 +118,13 @@ test "a reason gives the team's units a day, before and after, with the outage f
   expect open_tab("/?payer=mobile").is_visible("{rates.join(" → ")} core-hours a day")
 }
 
+// The reasons run from −$161 to +$1,550, which puts zero 9.41% of the way along.
+test "a reason's bar is as long as its amount" {
+  tab = open_tab("/?bill=round&payer=search")
+  expect tab.attribute(css("li:first-child .swing"), "style") == "left: 9.41%; width: 90.59%;"
+  expect tab.attribute(css("li:last-child .swing"), "style") == "left: 0%; width: 9.41%;"
+}
+
 // Opening and folding
 
 test "an outage and a longer month open to their charges, whose traces have the real shares" {

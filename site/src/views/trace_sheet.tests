@@ -78,6 +78,13 @@ test "a plan that reaches no platform lists its hours too, and other charges hav
   expect tab.count(css(".hours")) == 0 and tab.count(css(".readings")) == 2
 }
 
+// Search pays $170 of the nodes' $300 a day.
+test "a day's bar is colored as far as it matches the filters" {
+  tab = open_tab("/?bill=round&payer=search")
+  tab.click("Trace Cluster nodes")
+  expect tab.attribute(css(".day:first-child .kind-inherited"), "style") == "flex-basis: 56.67%;"
+}
+
 test "going back closes an open trace" {
   tab = open_tab("/?bill=round")
   tab.click("April")
