@@ -31,6 +31,16 @@ test "another bill can be invented, or swapped for round numbers" {
   expect tab.texts(css(".grand-total")) == ["$25,575.00"]
 }
 
+test "after the last bill or the round numbers comes the whole of the first bill's May" {
+  set_time_limit(120s)
+  tab = open_tab("/?bill={each("9999", "round")}&payer=search&period=week-12")
+  expect tab.count(css(".filter-chip")) == 2
+  tab.click("Invent another bill")
+  expect tab.address() == "/?bill=1&period=month-5" and tab.count(css(".filter-chip")) == 0
+  expect tab.texts(css(".summary h2")) == ["The whole bill for May"]
+  expect tab.texts(css(".grand-total")) == ["$309,205.81"]
+}
+
 test "filters that match nothing leave a sentence in place of each chart" {
   tab = open_tab("/?bill=round&payer=search&service=databases")
   expect tab.texts(css(".grand-total")) == ["$0.00"]

@@ -49,3 +49,10 @@ test "a charge's bar is as long as its share" {
   tab = open_tab("/?bill=round&payer=search")
   expect tab.attribute(css(".charges .kind-unused"), "style") == "flex-basis: 30.07%;"
 }
+
+test "unassigned shares are downloaded with the platform that they stopped at" {
+  rows = download_lines(open_tab("/?bill=round&payer=unassigned&period=week-23"))[1..]
+  expect rows.size == 18 and sum_of_shares(rows) == 525_00
+  expect rows[0]
+    == "2026-05-11,Cluster nodes,Compute,Kubernetes,Monitoring,Unassigned,Unassigned,,300.00,150.00"
+}

@@ -57,6 +57,17 @@ test "a team's lead is told why her bill grew" {
   expect tab.texts(css(".balance b"))[1] == "$885.00"
 }
 
+// Search moved its work on the Friday, so three of this week's days differ.
+test "a week with no outage is explained with no estimate" {
+  tab = open_tab("/?bill=round&payer=search&period=week-21")
+  expect tab.texts(css(".reasons h2")) == ["Why it grew by $150.00"]
+  expect tab.texts(css(".answer dd")) == ["+$150.00", "$0.00", "$0.00", "$0.00"]
+  expect listed_reasons(tab) == ["Search servers +$150.00", "Reserved GPUs $0.00"]
+  expect tab.texts(css(".reasons small"))[0] == "$100.00 → $121.43 a day"
+  expect tab.texts(css(".part")) == ["Drawn −$90.00", "Idle +$90.00"]
+  expect tab.count(css(".estimate, .paid")) == 0 and not tab.has_text(css(".reasons"), "unmetered")
+}
+
 test "a team's reasons follow the other filters" {
   tab = open_tab("/?bill=round&payer=search&service=storage&period=week-23")
   expect listed_reasons(tab) == ["Meter outages −$46.00"]
@@ -75,6 +86,18 @@ test "a bill that fell, stood still or has no past says so" {
   expect tab.is_visible("Nothing rose or fell.") and tab.count(css(".main-reason")) == 0
   tab.click("Week of Dec 1")
   expect tab.is_visible("The bill begins here, so there’s nothing earlier to compare with.")
+}
+
+test "costs that didn't change are headed so" {
+  tab = open_tab("/?bill=round&service=databases&period=week-23")
+  expect tab.texts(css(".grand-total")) == ["$1,400.00"]
+  expect tab.texts(css(".reasons h2")) == ["Why it stayed the same"]
+}
+
+test "a charge with no owner is a reason of its own for the unassigned costs" {
+  listed = listed_reasons(open_tab("/?payer=unassigned"))
+  expect listed.has("Nameless servers, with no owner +$102.40")
+  expect listed.has("Forgotten disks, with no owner −$96.07")
 }
 
 test "a bill can fall though the team's own spending rose" {
@@ -266,6 +289,14 @@ test "a team is told of an outage that reached it through another platform" {
   tab = open_tab("/?payer=analytics&period=week-24")
   expect tab.texts(css(".reasons h2")) == ["Why it grew by $639.65"]
   expect tab.has_text(css(".reasons"), "Kubernetes was unmetered for 4 days in the week of May 11.")
+}
+
+test "an outage that spans both periods is named for each, the earlier first" {
+  note = open_tab("/?payer=search&period=week-23").texts(css(".reasons .note"))[0]
+  expect note.starts_with(
+    "Kubernetes was unmetered for 1 day in the week of May 4. "
+      + "Kubernetes was unmetered for 4 days in the week of May 11."
+  )
 }
 
 // These weeks differ only by the outage, so it's the reason for any change between them.

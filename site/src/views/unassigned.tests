@@ -26,3 +26,14 @@ test "all of an invented bill's unassigned cost is listed, whichever team is cho
     expect tab.is_visible("No usage recorded on any day")
   }
 }
+
+test "a single day with no usage is named" {
+  rows = open_tab("/?period=week-22").texts(css(".unassigned button"))
+  expect rows[0] == "Kubernetes $1,907.22 No usage recorded on May 10"
+}
+
+test "it says so when nothing that's showing is unassigned" {
+  tab = open_tab("/?bill=round&service=databases&period=week-23")
+  expect tab.texts(css(".unassigned .note"))
+    == ["Nothing that matches these filters is unassigned."]
+}
