@@ -3,6 +3,7 @@ import ./rules/change { explain_to_team }
 import ./rules/company { Team }
 import ./rules/estimate { without_outages }
 import ./rules/filter { Facet }
+import ./rules/helpers { team_filter }
 import ./rules/share { Share }
 import ./samples/invented { invent_bill }
 
@@ -56,7 +57,7 @@ test "a team's daily cost is what it really paid, or else is marked and comes wi
     :outlet(:platform(:kubernetes)),
   ]
   for team in Team.all {
-    alone = Filter.only(:payer(:team(team)))
+    alone = team_filter(team)
     for later in months + weeks { expect misleading_lines(books, estimate, later, alone) == [] }
     for later in months {
       for facet in others {

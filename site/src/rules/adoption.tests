@@ -3,7 +3,7 @@ import ../samples/round_numbers { round_numbers_bill }
 import ./bill { Coverage, Origin, Reading }
 import ./calendar { Day, months, weeks }
 import ./company { Owner, Platform }
-import ./helpers { meters_of }
+import ./helpers { generated_meters, meters_of, nodes, prepaid }
 
 fn items_that_are(wanted: Standing, books: Ledger) -> List<Text> {
   var found = List<Text>()
@@ -12,10 +12,6 @@ fn items_that_are(wanted: Standing, books: Ledger) -> List<Text> {
   }
 
   found
-}
-
-fn nodes(day: Day, owner: Owner?) -> Charge {
-  Charge { origin: Origin { day, item: "Nodes", service: :compute }, cents: 100_00, owner }
 }
 
 test "of the page's charges, only those with no owner can be adopted" {
@@ -33,18 +29,18 @@ test "of the page's charges, only those with no owner can be adopted" {
 }
 
 test "one day that a team pays for, or that has no usage, rules out the whole charge" {
-  unowned = [nodes(0, none), nodes(181, none)]
+  unowned = [nodes(0, none, 100_00), nodes(181, none, 100_00)]
   for (owner, expected) in [
     (Owner.team(:media), Standing.paid),
     (Owner.platform(:kubernetes), Standing.unmetered),
   ] {
-    books = Ledger(Bill { charges: unowned + [nodes(90, owner)], meters: Map() })
+    books = Ledger(Bill { charges: unowned + [nodes(90, owner, 100_00)], meters: Map() })
     expect standing(books, "Nodes") == expected
   }
 }
 
 test "a cost that's stuck at a platform can be adopted only if usage was recorded there" {
-  var original = Bill { charges: [nodes(0, :platform(:kubernetes))], meters: Map() }
+  var original = Bill { charges: [nodes(0, :platform(:kubernetes), 100_00)], meters: Map() }
   original.meters[0] = meters_of([(:kubernetes, :platform(:monitoring), 5)])
   expect standing(Ledger(original), "Nodes") == :unmetered
 
@@ -81,7 +77,7 @@ test "asking for every charge of a bill moves just the two that have no owner" {
   expect_to_move(original, wanted, ["Forgotten disks", "Nameless servers"])
 }
 
-type Rows = List<(Platform, Owner, u8)> where it.size <= 6
+type Rows = List<(Platform, Owner, u32)> where it.size <= 6
 
 test "whatever can be adopted moves whole, even a plan, and nothing else does" (
   rows: Rows,
@@ -89,20 +85,20 @@ test "whatever can be adopted moves whole, even a plan, and nothing else does" (
   draw: (Owner, u8)?,
   team: Team,
 ) {
-  coverage = draw.map(((user, units)) => Coverage {
-    yearly_price: 36_500_00,
-    capacity: 100,
-    draws: [Reading { user, units }],
-  })
+  asked_for = if draw is some((user, hours)) {
+    prepaid(3, owner, 100_00, [(user, hours)], capacity: 100)
+  } else {
+    nodes(3, owner, 100_00)
+  }
 
-  var original = Bill { charges: [Charge { ..nodes(3, owner), coverage }], meters: Map() }
-  original.meters[3] = meters_of(rows.map(row => (row.0, row.1, Size(row.2))))
-  original.charges.push(Charge {
-    ..nodes(3, owner),
-    origin: Origin { day: 3, item: "Other", service: :compute },
-  })
+  var original = Bill {
+    charges: [asked_for, nodes(3, owner, 100_00, item: "Other")],
+    meters: Map(),
+  }
 
-  wanted: Adoptions = Map.of(["Nodes"], item => (Text(item), team))
+  original.meters[3] = generated_meters(rows)
+
+  wanted: Adoptions = Map.of([asked_for], charge => (charge.origin.item, team))
   expect_to_move(original, wanted, items_that_are(:adoptable, Ledger(original)))
 }
 

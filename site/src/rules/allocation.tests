@@ -1,10 +1,8 @@
-import ./bill { Coverage, Reading }
 import ./company { Owner }
-import ./helpers { meters_of }
+import ./helpers { generated_meters, kubernetes_plan, meters_of, nodes }
 
 fn routes(owner: Owner?, rows: [(Platform, Owner, Size)]) -> List<(Route, Int)> {
-  charge = Charge { origin: Origin { day: 3, item: "Nodes", service: :compute }, cents: 900, owner }
-  allocate(charge, Exchange(meters_of(rows))).map(share => (share.route, Int(share.cents)))
+  allocate(nodes(3, owner, 900), Exchange(meters_of(rows))).map(it => (it.route, Int(it.cents)))
 }
 
 expect routes(:team(:media), []) == [(:direct(:media), 900)]
@@ -50,8 +48,8 @@ test "a shared cost is unassigned only where no team was measured" (
   rows: List<(Platform, Owner, u32)>,
   first: Platform,
 ) {
-  for (route, _) in routes(:platform(first), rows.map(row => (row.0, row.1, Size(row.2)))) {
-    :shared(_, last, none) = route else continue
+  for share in allocate(nodes(3, :platform(first), 900), Exchange(generated_meters(rows))) {
+    :shared(_, last, none) = share.route else continue
     expect not rows.any(
       ((platform, user, units)) => platform == last and user is :team(_) and units > 0
     )
@@ -59,16 +57,9 @@ test "a shared cost is unassigned only where no team was measured" (
 }
 
 test "a platform's idle hours reach its users as unused prepaid" {
-  draws: List<Reading> = [Reading { user: :platform(:kubernetes), units: 6 }]
-  charge = Charge {
-    origin: Origin { day: 3, item: "Plan", service: :compute_plan },
-    cents: 1000,
-    owner: :platform(:kubernetes),
-    coverage: Coverage { yearly_price: 365_000, capacity: 10, draws },
-  }
-
   meters = meters_of([(:kubernetes, :team(:search), 3), (:kubernetes, :team(:media), 1)])
-  expect allocate(charge, Exchange(meters)).map(it => (it.kind(), Int(it.cents)))
+  expect allocate(kubernetes_plan, Exchange(meters)).map(it => (it.kind(), Int(it.cents)))
     == [(:inherited, 450), (:inherited, 150), (:unused, 300), (:unused, 100)]
-  expect allocate(charge, Exchange(Map())).map(it => it.kind()) == [:unassigned, :unassigned]
+  expect allocate(kubernetes_plan, Exchange(Map())).map(it => it.kind())
+    == [:unassigned, :unassigned]
 }

@@ -1,18 +1,13 @@
-fn plan(search: Size, kubernetes: Size) -> Charge {
-  draws: List<Reading> = [
-    Reading { user: :team(:search), units: search },
-    Reading { user: :platform(:kubernetes), units: kubernetes },
-  ]
-  Charge {
-    origin: Origin { day: 0, item: "Plan", service: :gpu_plan },
-    cents: 1000,
-    owner: :team(:media),
-    coverage: Coverage { yearly_price: 365_000, capacity: 10, draws },
-  }
+import ./helpers { prepaid }
+
+// Divides a $10 plan of 10 hours, which Media bought.
+fn portions_for(search: Size, kubernetes: Size) -> List<Portion> {
+  prepaid(0, :team(:media), 10_00, [(:team(:search), search), (:platform(:kubernetes), kubernetes)])
+    .portions()
 }
 
 test "a plan's users pay for what they drew, and its buyer for the rest" {
-  expect plan(5, 2).portions() == [
+  expect portions_for(5, 2) == [
     Portion { owner: :team(:search), cents: 500 },
     Portion { owner: :platform(:kubernetes), cents: 200 },
     Portion { owner: :team(:media), cents: 300, is_unused: true },
@@ -20,8 +15,8 @@ test "a plan's users pay for what they drew, and its buyer for the rest" {
 }
 
 test "a plan can be wholly unused, and one that's overdrawn costs no more" {
-  expect plan(0, 0).portions().map(it => it.cents) == [0, 0, 1000]
-  expect plan(30, 10).portions().map(it => it.cents) == [750, 250, 0]
+  expect portions_for(0, 0).map(it => it.cents) == [0, 0, 1000]
+  expect portions_for(30, 10).map(it => it.cents) == [750, 250, 0]
 }
 
 test "a plan's days differ by a cent at most" {

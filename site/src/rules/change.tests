@@ -1,11 +1,10 @@
 import ../samples/invented { invent_bill }
 import ../samples/round_numbers { round_numbers_bill }
-import ./bill { Charge, Origin }
 import ./company { Owner }
 import ./estimate { without_outages }
-import ./helpers { meters_of }
+import ./helpers { meters_of, nodes, team_filter, unassigned_filter }
 
-const search = Filter.only(:payer(:team(:search)))
+const search = team_filter(:search)
 
 fn explained(take original: Bill, later: Period, filters: Filter) -> Explanation {
   earlier = later.previous() else panic("the period has a past")
@@ -30,10 +29,9 @@ test "a short month is put down to the calendar alone" {
 
 test "a cause that comes or goes is counted" {
   books = Ledger(round_numbers_bill())
-  unassigned = Filter.only(:payer(:nobody))
-  expect explain(books, :week(22), :week(23), unassigned).drivers.map(it => it.change.cents)
+  expect explain(books, :week(22), :week(23), unassigned_filter).drivers.map(it => it.change.cents)
     == [420_00]
-  expect explain(books, :week(23), :week(24), unassigned).drivers.map(it => it.change.cents)
+  expect explain(books, :week(23), :week(24), unassigned_filter).drivers.map(it => it.change.cents)
     == [-420_00]
 }
 
@@ -56,12 +54,11 @@ fn charges_of(change: Change) -> List<(Text, Int)> {
 
 test "each reason has the charges behind it, largest first whether they rose or fell" {
   books = Ledger(round_numbers_bill())
-  unassigned = Filter.only(:payer(:nobody))
-  may = explain(books, :month(4), :month(5), unassigned)
+  may = explain(books, :month(4), :month(5), unassigned_filter)
   expect charges_of(may.drivers[0].change) == [("Cluster nodes", 300_00), ("Log storage", 120_00)]
   expect charges_of(may.calendar) == [("VPN gateways", 10_00), ("Forgotten disks", 5_00)]
 
-  week = explain(books, :week(23), :week(24), unassigned)
+  week = explain(books, :week(23), :week(24), unassigned_filter)
   expect charges_of(week.drivers[0].change)
     == [("Cluster nodes", -300_00), ("Log storage", -120_00)]
   expect week.calendar.charges.is_empty()
@@ -75,16 +72,10 @@ test "no tagged charge is behind the outages" {
       .filter(it => it.coverage is none and it.owner is some(:team(_)))
       .map(it => it.origin.item)
   )
-  found = explained(
-    original,
-    :month(3),
-    Filter.only(:payer(:team(each(:search, :discovery, :analytics)))),
-  )
+  found = explained(original, :month(3), team_filter(each(:search, :discovery, :analytics)))
   behind = found.outages?.charges else panic("a team has an estimate")
   expect not behind.is_empty() and not behind.any(charge => tagged.has(charge.item))
 }
-
-fn team_filter(team: Team) -> Filter { Filter.only(:payer(:team(team))) }
 
 // A period, the platform's cost on each of its days, and each team's units a day.
 type Stretch = (Period, Size, List<(Team, Size)>)
@@ -93,8 +84,7 @@ fn one_platform(stretches: [Stretch]) -> Bill {
   var made = Bill { charges: [], meters: Map() }
   for (period, cents, users) in stretches {
     for day in period.days() {
-      origin = Origin { day, item: "Nodes", service: :compute }
-      made.charges.push(Charge { origin, cents, owner: :platform(:kubernetes) })
+      made.charges.push(nodes(day, :platform(:kubernetes), cents))
       made.meters[day] =
         meters_of(users.map(((team, units)) => (Platform.kubernetes, Owner.team(team), units)))
     }
@@ -148,5 +138,5 @@ test "a meter that went out is an outage, and one that was never there isn't" {
   books = Ledger(round_numbers_bill())
   expect outages_behind(books, [:month(4), :month(5)], search)
     == [Outage { platform: :monitoring, period: :month(5), days: 2 }]
-  expect outages_behind(books, [:month(3), :month(4)], Filter.only(:payer(:nobody))).is_empty()
+  expect outages_behind(books, [:month(3), :month(4)], unassigned_filter).is_empty()
 }

@@ -1,14 +1,14 @@
 // A slow model of README.md's "How a change is explained", for a team. It never rounds to cents.
 // It takes its shares from a ledger, and calls none of the code that estimates or explains.
 import ../samples/invented { invent_bill }
-import ./bill { Bill, Charge, Coverage, Origin, Reading }
+import ./bill { Bill, Reading }
 import ./calendar { Day, Period, day_count, months, weeks }
 import ./change { Explanation, explain_to_team }
 import ./company { Owner, Platform, Team }
 import ./driver { Driver }
 import ./estimate { without_outages }
 import ./filter { Facet, Filter }
-import ./helpers { meters_of }
+import ./helpers { generated_meters, nodes, prepaid, team_filter }
 import ./ledger { Ledger }
 
 // Every amount in an explanation, in cents, by a name such as "kubernetes/Log storage".
@@ -148,7 +148,7 @@ fn expect_as_modeled(original: Bill, periods: [Period], others: [Facet]) {
   for later in periods {
     earlier = later.previous() else continue
     for team in Team.all {
-      alone = Filter.only(:payer(:team(team)))
+      alone = team_filter(team)
       for filters in [alone] + others.map(facet => alone.choosing(facet)) {
         found = explain_to_team(books, estimate, earlier, later, filters)
         (actual, expected) =
@@ -194,25 +194,11 @@ test "so is a change between any readings, with any days out" (
   var original = Bill { charges: [], meters: Map() }
   for day in 82..98 {
     rows = if day < 90 { before } else { now }
-    if not out.any(it => it % 32 == day % 32) {
-      original.meters[day] = meters_of(rows.map(row => (row.0, row.1, Size(row.2))))
-    }
+    if not out.any(it => it % 32 == day % 32) { original.meters[day] = generated_meters(rows) }
 
-    plan = Charge {
-      origin: Origin { day, item: "Plan", service: :compute_plan },
-      cents: 1_000_000_00,
-      owner: buyer,
-      coverage: Coverage {
-        yearly_price: 365_000_000_00,
-        capacity: 101,
-        draws: [Reading { user, units: day }],
-      },
-    }
-
-    original.charges.push(plan)
+    original.charges.push(prepaid(day, buyer, 1_000_000_00, [(user, day)], capacity: 101))
     for platform in Platform.all {
-      origin = Origin { day, item: platform.label, service: :compute }
-      original.charges.push(Charge { origin, cents: day * 1_001, owner: :platform(platform) })
+      original.charges.push(nodes(day, :platform(platform), day * 1_001, item: platform.label))
     }
   }
 

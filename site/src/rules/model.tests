@@ -1,9 +1,9 @@
 // A slow model of README.md's "How costs are divided". It never rounds to cents, and on purpose it
 // calls none of the code that it checks.
 import ../samples/invented { invent_bill }
-import ./bill { Bill, Charge, Coverage, Meters, Origin, Reading }
+import ./bill { Bill, Charge, Meters }
 import ./company { Owner, Platform, Team }
-import ./helpers { meters_of }
+import ./helpers { generated_meters, nodes, prepaid }
 import ./ledger { Ledger }
 import ./share { Share }
 
@@ -132,22 +132,16 @@ test "a charge is divided as the model divides it, whatever the readings" (
   capacity: Capacity,
   buyer: Owner?,
 ) {
-  readings = draws.map(((user, units)) => Reading { user, units })
-  coverage = Coverage { yearly_price: 365_000_000_00, capacity, draws: readings }
+  hours = draws.map(((user, units)) => (user, Size(units)))
   var original = Bill { charges: [], meters: Map() }
-  original.meters[1] = meters_of(rows.map(row => (row.0, row.1, Size(row.2))))
+  original.meters[1] = generated_meters(rows)
 
   // The days on either side have no readings of their own.
   for day in 0..3 {
-    charge = Charge {
-      origin: Origin { day, item: "Nodes", service: :compute },
-      cents: 1_000_000_00,
-      owner: buyer,
-    }
-
-    original.charges.extend([charge, Charge { ..charge, coverage }])
+    original.charges.push(nodes(day, buyer, 1_000_000_00))
+    original.charges.push(prepaid(day, buyer, 1_000_000_00, hours, capacity: capacity))
     for it in Platform.all {
-      original.charges.push(Charge { ..charge, owner: :platform(it) })
+      original.charges.push(nodes(day, :platform(it), 1_000_000_00))
     }
   }
 

@@ -1,11 +1,12 @@
 // A slow model of which outages README.md says are named. It follows no chain of readings, and asks
 // instead whether some group of platforms holds the costs in, and leaves the outage out.
 import ../samples/invented { invent_bill }
-import ./bill { Bill, Charge, Coverage, Origin, Reading }
+import ./bill { Bill, Reading }
 import ./calendar { Period, months }
 import ./change { Outage, outages_behind }
 import ./company { Owner, Platform }
 import ./filter { Dimension, Filter }
+import ./helpers { nodes, prepaid }
 import ./ledger { Ledger }
 
 const groups: List<List<Platform>> = List.filled_by(
@@ -86,16 +87,13 @@ test "so are the outages in any readings, for any charges and plans" (
   }
 
   for (day, owner, drawer) in charges {
-    original.charges.push(Charge {
-      origin: Origin { day, item: "Nodes", service: :compute },
-      cents: 1_000_00,
-      owner,
-      coverage: drawer.map(user => Coverage {
-        yearly_price: 365_000_00,
-        capacity: 10,
-        draws: [Reading { user, units: 4 }],
-      }),
-    })
+    original.charges.push(
+      if drawer is some(user) {
+        prepaid(day, owner, 1_000_00, [(user, 4)])
+      } else {
+        nodes(day, owner, 1_000_00)
+      }
+    )
   }
 
   expect_as_modeled(Ledger(original), [:week(0), :week(1)])
