@@ -137,7 +137,7 @@ fn calendar_reason(found: Explanation) -> Reason {
 
 fn describe(driver: Driver, periods: Periods, original: Bill) -> Reason {
   var detail = daily_costs(driver.before, driver.now, periods)
-  if driver.cause.source is :platform(platform) {
+  if driver.cause is :inherited(platform) | :unassigned_at(platform) {
     for period in [periods.earlier, periods.later] {
       days = original.unmetered_days(platform, period).size
       if days > 0 {
@@ -160,13 +160,19 @@ fn describe(driver: Driver, periods: Periods, original: Bill) -> Reason {
 
 // A team's own plan is of two kinds, and takes the color of the one that moved more.
 fn main_kind(driver: Driver) -> Kind? {
-  :hours(drawn, idle) = driver.parts else return driver.cause.kind
-  if drawn.abs() > idle.abs() { :direct } else { :unused }
+  match driver.cause {
+    :charge(_) => none
+    :own_plan(_) if driver.parts is :hours(drawn, idle) and drawn.abs() > idle.abs() => :direct
+    :own_plan(_) | :left_idle(_) => :unused
+    :direct(_) => :direct
+    :inherited(_) => :inherited
+    :no_owner(_) | :unassigned_at(_) => :unassigned
+  }
 }
 
 fn describe_parts(driver: Driver, periods: Periods) -> List<Part> {
-  match (driver.parts, driver.cause.source) {
-    (:usage(own_use, price, units), :platform(platform)) => {
+  match (driver.parts, driver.cause) {
+    (:usage(own_use, price, units), :inherited(platform)) => {
       before = units_a_day(units.before, periods.earlier.length())
       now = units_a_day(units.now, periods.later.length())
       prices = "{unit_price(driver.before, units.before)} → {unit_price(driver.now, units.now)}"
@@ -192,11 +198,11 @@ fn daily(cents: Int, period: Period) -> Text {
 }
 
 fn title(cause: Cause) -> Text {
-  match (cause.kind, cause.source) {
-    (some(:unassigned), :platform(platform)) => "Unassigned at {platform.label}"
-    (_, :platform(platform)) => "Inherited from {platform.label}"
-    (some(:unassigned), :item(name)) => "{name}, with no owner"
-    (some(:unused), :item(name)) => "{name}, left idle"
-    (_, :item(name) | :own_plan(name)) => name
+  match cause {
+    :charge(item) | :direct(item) | :own_plan(item) => item
+    :left_idle(item) => "{item}, left idle"
+    :inherited(platform) => "Inherited from {platform.label}"
+    :no_owner(item) => "{item}, with no owner"
+    :unassigned_at(platform) => "Unassigned at {platform.label}"
   }
 }

@@ -19,17 +19,18 @@ pub data Explanation {
 }
 
 fn cause_of(part: Share, filters: Filter, own_plans: Set<Text>) -> Cause {
-  // A cost that moves between kinds or teams doesn't change the company's bill, so it's no reason.
-  if filters.choice(:payer) is none { return Cause { kind: none, source: :item(part.origin.item) } }
+  item = part.origin.item
 
-  kind = part.kind()
+  // A cost that moves between kinds or teams doesn't change the company's bill, so it's no reason.
+  if filters.choice(:payer) is none { return :charge(item) }
+
   match part.route {
-    :shared(_, last, _) if kind != :unused => Cause { kind, source: :platform(last) }
-    :direct(_) if own_plans.has(part.origin.item) => Cause {
-      kind: none,
-      source: :own_plan(part.origin.item),
-    }
-    else => Cause { kind, source: :item(part.origin.item) }
+    :untagged => :no_owner(item)
+    :shared(_, last, none) => :unassigned_at(last)
+    :direct(_) if own_plans.has(item) => :own_plan(item)
+    _ if part.is_unused => :left_idle(item)
+    :direct(_) => :direct(item)
+    :shared(_, last, some(_)) => :inherited(last)
   }
 }
 

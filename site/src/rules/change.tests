@@ -14,8 +14,8 @@ fn explained(take original: Bill, later: Period, filters: Filter) -> Explanation
 test "Search's May is explained by a day, its servers, its idle GPUs and the outage" {
   found = explained(round_numbers_bill(), :month(5), search)
   expect found.calendar.cents == 373_00
-  expect found.drivers.map(it => (it.cause.kind, it.cause.source, it.change.cents))
-    == [(:direct, :item("Search servers"), 31 * 50_00), (none, :own_plan("Reserved GPUs"), 0)]
+  expect found.drivers.map(it => (it.cause, it.change.cents))
+    == [(:direct("Search servers"), 31 * 50_00), (:own_plan("Reserved GPUs"), 0)]
   expect found.drivers[1].parts == :hours(-31 * 30_00, 31 * 30_00)
   expect found.outages?.cents == -2 * (52_50 + 28_00)
 }
@@ -37,8 +37,8 @@ test "a cause that comes or goes is counted" {
 
 test "an outage and idle hours are no reason for the whole bill to change" {
   found = explain(Ledger(round_numbers_bill()), :month(4), :month(5), Filter {})
-  expect found.drivers.map(it => (it.cause.source, it.change.cents))
-    == [(:item("Search servers"), 31 * 50_00)]
+  expect found.drivers.map(it => (it.cause, it.change.cents))
+    == [(:charge("Search servers"), 31 * 50_00)]
 }
 
 // A thirtieth of April's $287,255.15 is $9,575.17.
@@ -124,14 +124,14 @@ test "own use goes by units a day, and a reason whose parts cancel is kept" {
 test "only a plan's buyer has its hours as one reason, which is ranked by its larger part" {
   found = explained(invent_bill(1), :month(5), team_filter(:discovery))
   (plan, next) = (found.drivers[1], found.drivers[2])
-  expect plan.cause.source == :own_plan("Reserved GPUs")
+  expect plan.cause == :own_plan("Reserved GPUs")
   expect plan.change.cents.abs() < next.change.cents.abs()
 
   // Search draws on Discovery's plan and on Kubernetes', which also passes it idle hours.
   causes = explained(invent_bill(1), :month(5), search).drivers.map(it => it.cause)
-  expect causes.has(Cause { kind: :direct, source: :item("Reserved GPUs") })
-  expect causes.has(Cause { kind: :direct, source: :item("Reserved compute") })
-  expect causes.has(Cause { kind: :unused, source: :item("Reserved compute") })
+  expect causes.has(:direct("Reserved GPUs"))
+  expect causes.has(:direct("Reserved compute"))
+  expect causes.has(:left_idle("Reserved compute"))
 }
 
 test "a meter that went out is an outage, and one that was never there isn't" {

@@ -103,10 +103,11 @@ fn modeled(
 }
 
 fn name_of(driver: Driver) -> Text {
-  match driver.cause.source {
-    :platform(platform) => platform.name
-    :item(item) if driver.cause.kind == :unused => "idle {item}"
-    :item(item) | :own_plan(item) => item
+  match driver.cause {
+    :inherited(platform) => platform.name
+    :left_idle(item) => "idle {item}"
+    :direct(item) | :own_plan(item) => item
+    :charge(_) | :no_owner(_) | :unassigned_at(_) => panic("a team has no such reason")
   }
 }
 

@@ -3,11 +3,17 @@ import ./bill { Bill }
 import ./company { Platform, Team }
 import ./comparison { Change, Cost, Periods, stretched }
 import ./money { is_in_proportion, prorate }
-import ./share { Kind }
 
-// A team knows an inherited cost by the platform that it came from, and any other by its own name.
-pub type Source = item(Text) | platform(Platform) | own_plan(Text)
-pub data Cause { kind: Kind?, source: Source }
+// What a reason is about. A team knows an inherited cost by the platform that it came from, and any
+// other by its charge's name.
+pub type Cause =
+  | charge(Text)  // No payer is chosen, so this has shares of every kind.
+  | direct(Text)
+  | own_plan(Text)  // The team bought the plan, so this has both its drawn and its idle hours.
+  | left_idle(Text)
+  | inherited(Platform)
+  | no_owner(Text)
+  | unassigned_at(Platform)
 
 // What a team used of a platform in each period.
 pub data Units { before: Int, now: Int }
@@ -49,7 +55,7 @@ pub spec fn is_change_of_rate(driver: Driver, periods: Periods) -> Bool {
 
 // A team's own use of a platform is its extra units at the earlier price, to within a cent.
 pub spec fn divides_by_use(driver: Driver, periods: Periods, metered: Bill, team: Team?) -> Bool {
-  (:platform(platform), some(user)) = (driver.cause.source, team) else return true
+  (:inherited(platform), some(user)) = (driver.cause, team) else return true
   :usage(own_use, _, units) = driver.parts else return false
   units.before == metered.usage_in(platform, :team(user), periods.earlier)
     and units.now == metered.usage_in(platform, :team(user), periods.later)
@@ -94,8 +100,8 @@ pub fn Driver.new(
   costs = lines.map(line => line.cost)
   (before, now) = (costs.sum(it => it.before), costs.sum(it => it.now))
   change = periods.change_of_rate(costs, carried)
-  parts: Parts = match (cause.source, team) {
-    (:platform(platform), some(user)) =>
+  parts: Parts = match (cause, team) {
+    (:inherited(platform), some(user)) =>
       use_and_price(change.cents, before, units_used(metered, platform, user, periods), periods)
     (:own_plan(_), _) => drawn_and_idle(change.cents, lines, carried, periods)
     else => :whole
@@ -152,7 +158,7 @@ pub fn Driver.own_spending(self) -> Int {
   match @parts {
     :usage(own_use, _, _) => own_use
     :hours(drawn, idle) => drawn + idle
-    :whole => if @cause.kind == :unused { 0 } else { @change.cents }
+    :whole => if @cause is :left_idle(_) { 0 } else { @change.cents }
   }
 }
 
@@ -161,6 +167,6 @@ pub fn Driver.platform_price(self) -> Int {
   match @parts {
     :usage(_, price, _) => price
     :hours(_, _) => 0
-    :whole => if @cause.kind == :unused { @change.cents } else { 0 }
+    :whole => if @cause is :left_idle(_) { @change.cents } else { 0 }
   }
 }
