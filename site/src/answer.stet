@@ -3,7 +3,7 @@ import ./rules/adoption { Adoptions }
 import ./rules/bill { Bill }
 import ./rules/calendar { Period }
 import ./rules/change { Explanation, Outage, outages_behind }
-import ./rules/comparison { Change, Periods }
+import ./rules/comparison { Change, Pair, Periods }
 import ./rules/driver { Cause, Driver }
 import ./rules/filter { Filter }
 import ./rules/ledger { Ledger }
@@ -136,7 +136,7 @@ fn calendar_reason(found: Explanation) -> Reason {
 }
 
 fn describe(driver: Driver, periods: Periods, original: Bill) -> Reason {
-  var detail = daily_costs(driver.before, driver.now, periods)
+  var detail = daily_costs(driver.compared, periods)
   if driver.cause is :inherited(platform) | :unassigned_at(platform) {
     for period in [periods.earlier, periods.later] {
       days = original.unmetered_days(platform, period).size
@@ -146,7 +146,7 @@ fn describe(driver: Driver, periods: Periods, original: Bill) -> Reason {
     }
   }
 
-  paid = "Really paid {daily_costs(driver.paid.before, driver.paid.now, periods)}"
+  paid = "Really paid {daily_costs(driver.paid, periods)}"
   Reason {
     title: title(driver.cause),
     detail,
@@ -175,7 +175,8 @@ fn describe_parts(driver: Driver, periods: Periods) -> List<Part> {
     (:usage(own_use, price, units), :inherited(platform)) => {
       before = units_a_day(units.before, periods.earlier.length())
       now = units_a_day(units.now, periods.later.length())
-      prices = "{unit_price(driver.before, units.before)} → {unit_price(driver.now, units.now)}"
+      cents = driver.compared
+      prices = "{unit_price(cents.before, units.before)} → {unit_price(cents.now, units.now)}"
       [
         Part { label: "Own use", cents: own_use, detail: "{before} → {now} {platform.unit} a day" },
         Part { label: "Price", cents: price, detail: "{prices} per {platform.one_unit}" },
@@ -189,8 +190,8 @@ fn describe_parts(driver: Driver, periods: Periods) -> List<Part> {
   }
 }
 
-fn daily_costs(before: Int, now: Int, periods: Periods) -> Text {
-  "{daily(before, periods.earlier)} → {daily(now, periods.later)} a day"
+fn daily_costs(cents: Pair, periods: Periods) -> Text {
+  "{daily(cents.before, periods.earlier)} → {daily(cents.now, periods.later)} a day"
 }
 
 fn daily(cents: Int, period: Period) -> Text {

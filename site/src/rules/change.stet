@@ -2,8 +2,8 @@
 import ./bill { Bill }
 import ./calendar { Period }
 import ./company { Platform, Team }
-import ./comparison { Change, Cost, Periods, stretched }
-import ./driver { Cause, Driver, Line, Paid, divides_by_use, is_change_of_rate }
+import ./comparison { Change, Cost, Pair, Periods, stretched }
+import ./driver { Cause, Driver, Line, divides_by_use, is_change_of_rate }
 import ./filter { Dimension, Filter }
 import ./ledger { Ledger, cents_such_that, cents_where }
 import ./money { is_in_proportion }
@@ -69,7 +69,7 @@ pub fn explain_to_team(
     now = really_paid(books, later, filters, driver.cause)
     driver.paid.before == before
       and driver.paid.now == now
-      and driver.is_estimate() == (driver.before != before or driver.now != now)
+      and driver.is_estimate() == (driver.compared.before != before or driver.compared.now != now)
   }
 
   claim result.outages is some(rest)
@@ -83,7 +83,7 @@ pub fn explain_to_team(
   (paid_before, paid_now) =
     (paid_by_cause(books, earlier, filters), paid_by_cause(books, later, filters))
   drivers = find_drivers(estimated, periods, estimate.bill, filters.team())
-    .map(it => it.beside(Paid {
+    .map(it => it.beside(Pair {
       before: paid_before.get(it.cause) else 0,
       now: paid_now.get(it.cause) else 0,
     }))
@@ -144,14 +144,21 @@ fn plans_of_team(books: Ledger, filters: Filter) -> Set<Text> {
 
 // Each line has the cost of just one of the periods.
 fn list_lines(books: Ledger, periods: Periods, filters: Filter) -> List<Line> {
-  claim result.sum(it => it.cost.before) == cents_where(books.entries, periods.earlier, filters)
-  claim result.sum(it => it.cost.now) == cents_where(books.entries, periods.later, filters)
+  claim result.sum(it => it.cost.cents.before)
+    == cents_where(books.entries, periods.earlier, filters)
+  claim result.sum(it => it.cost.cents.now) == cents_where(books.entries, periods.later, filters)
 
   own_plans = plans_of_team(books, filters)
   before = books.totals_by(periods.earlier, filters, it => blank_line(it, filters, own_plans))
   now = books.totals_by(periods.later, filters, it => blank_line(it, filters, own_plans))
-  before.map((line, cents) => Line { ..line, cost: Cost { item: line.cost.item, before: cents } })
-    + now.map((line, cents) => Line { ..line, cost: Cost { item: line.cost.item, now: cents } })
+  before.map((line, cents) => Line {
+    ..line,
+    cost: Cost { item: line.cost.item, cents: Pair { before: cents } },
+  })
+    + now.map((line, cents) => Line {
+      ..line,
+      cost: Cost { item: line.cost.item, cents: Pair { now: cents } },
+    })
 }
 
 // The line that a share belongs in, with no amount yet.
@@ -163,7 +170,8 @@ fn blank_line(part: Share, filters: Filter, own_plans: Set<Text>) -> Line {
 // The drivers come heaviest first.
 fn find_drivers(lines: [Line], periods: Periods, metered: Bill, team: Team?) -> List<Driver> {
   claim result.sum(it => it.change.cents)
-    == lines.sum(it => it.cost.now) - stretched(periods, lines.sum(it => it.cost.before))
+    == lines.sum(it => it.cost.cents.now)
+      - stretched(periods, lines.sum(it => it.cost.cents.before))
   claim every driver in result {
     is_change_of_rate(driver, periods) and divides_by_use(driver, periods, metered, team)
   }
@@ -176,7 +184,7 @@ fn find_drivers(lines: [Line], periods: Periods, metered: Bill, team: Team?) -> 
       == cost_now(groups[..at]) - stretched(periods, carried)
 
     driver = Driver(group.cause, group.lines, carried, periods, metered, team)
-    carried += driver.before
+    carried += driver.compared.before
     if driver.weight() != 0 { drivers.push(driver) }
   }
 
@@ -187,19 +195,21 @@ fn find_drivers(lines: [Line], periods: Periods, metered: Bill, team: Team?) -> 
 data Group { cause: Cause, lines: List<Line> = [] }
 
 spec fn cost_before(groups: [Group]) -> Int {
-  groups.sum(group => group.lines.sum(it => it.cost.before))
+  groups.sum(group => group.lines.sum(it => it.cost.cents.before))
 }
 
-spec fn cost_now(groups: [Group]) -> Int { groups.sum(group => group.lines.sum(it => it.cost.now)) }
+spec fn cost_now(groups: [Group]) -> Int {
+  groups.sum(group => group.lines.sum(it => it.cost.cents.now))
+}
 
 fn by_cause(lines: [Line]) -> List<Group> {
-  claim cost_before(result) == lines.sum(it => it.cost.before)
-  claim cost_now(result) == lines.sum(it => it.cost.now)
+  claim cost_before(result) == lines.sum(it => it.cost.cents.before)
+  claim cost_now(result) == lines.sum(it => it.cost.cents.now)
 
   var groups = Map<Cause, Group>()
   for at, line in lines {
-    invariant cost_before(groups.values()) == lines[..at].sum(it => it.cost.before)
-    invariant cost_now(groups.values()) == lines[..at].sum(it => it.cost.now)
+    invariant cost_before(groups.values()) == lines[..at].sum(it => it.cost.cents.before)
+    invariant cost_now(groups.values()) == lines[..at].sum(it => it.cost.cents.now)
 
     groups.get_or_insert(line.cause, Group { cause: line.cause }).lines.push(line)
   }

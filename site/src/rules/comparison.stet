@@ -4,6 +4,9 @@ import ./money { is_in_proportion, prorate }
 
 pub data Periods { earlier: Period, later: Period }
 
+// A figure for each of the two periods.
+pub data Pair { before: Int = 0, now: Int = 0 }
+
 // An earlier total over the later period's days, to the nearest cent.
 pub spec fn stretched(periods: Periods, cents: Int) -> Int {
   opaque
@@ -33,7 +36,7 @@ pub fn Periods.stretch(self, cents: Int, carried: Int) -> Int {
 }
 
 // What some shares of one original charge came to in each period.
-pub data Cost { item: Text, before: Int = 0, now: Int = 0 }
+pub data Cost { item: Text, cents: Pair = Pair {} }
 
 // One original charge's part of a change.
 pub data Contribution { key item: Text, cents: Int }
@@ -51,16 +54,17 @@ fn Change.new(take charges: List<Contribution>) -> Change {
 }
 
 spec fn excess(periods: Periods, costs: [Cost], carried: Int) -> Int {
-  before = costs.sum(it => it.before)
-  costs.sum(it => it.now) - (stretched(periods, carried + before) - stretched(periods, carried))
+  before = costs.sum(it => it.cents.before)
+  costs.sum(it => it.cents.now)
+    - (stretched(periods, carried + before) - stretched(periods, carried))
 }
 
 // How much more the costs came to than they would have at their earlier daily rates.
 pub fn Periods.change_of_rate(self, costs: [Cost], carried: Int) -> Change {
   claim result.cents == excess(self, costs, carried)
   claim is_in_proportion(
-    costs.sum(it => it.now) - result.cents,
-    costs.sum(it => it.before),
+    costs.sum(it => it.cents.now) - result.cents,
+    costs.sum(it => it.cents.before),
     @later.length(),
     @earlier.length(),
   )
@@ -68,12 +72,12 @@ pub fn Periods.change_of_rate(self, costs: [Cost], carried: Int) -> Change {
   charges = by_charge(costs)
   var contributions = List<Contribution>(), so_far = carried
   for at, cost in charges {
-    invariant so_far == carried + charges[..at].sum(it => it.before)
+    invariant so_far == carried + charges[..at].sum(it => it.cents.before)
     invariant contributions.sum(it => it.cents) == excess(self, charges[..at], carried)
 
-    cents = cost.now - @stretch(cost.before, so_far)
+    cents = cost.cents.now - @stretch(cost.cents.before, so_far)
     contributions.push(Contribution { item: cost.item, cents })
-    so_far += cost.before
+    so_far += cost.cents.before
   }
 
   Change(contributions)
@@ -81,18 +85,18 @@ pub fn Periods.change_of_rate(self, costs: [Cost], carried: Int) -> Change {
 
 // What the extra or missing days cost, at the earlier daily rates.
 pub fn Periods.extra_days(self, costs: [Cost]) -> Change {
-  spec before = costs.sum(it => it.before)
+  spec before = costs.sum(it => it.cents.before)
   claim result.cents == stretched(self, before) - before
 
   charges = by_charge(costs)
   var contributions = List<Contribution>(), so_far = 0
   for at, cost in charges {
-    invariant so_far == charges[..at].sum(it => it.before)
+    invariant so_far == charges[..at].sum(it => it.cents.before)
     invariant contributions.sum(it => it.cents) == stretched(self, so_far) - so_far
 
-    cents = @stretch(cost.before, so_far) - cost.before
+    cents = @stretch(cost.cents.before, so_far) - cost.cents.before
     if cents != 0 { contributions.push(Contribution { item: cost.item, cents }) }
-    so_far += cost.before
+    so_far += cost.cents.before
   }
 
   Change(contributions)
@@ -103,24 +107,28 @@ pub fn Periods.beyond_estimate(self, real: [Cost], estimated: [Cost]) -> Change 
   claim result.cents == excess(self, real, 0) - excess(self, estimated, 0)
 
   // Only the differences are rounded, so a charge that's the same in both gets no stray cent.
-  gaps = real + estimated.map(it => Cost { item: it.item, before: -it.before, now: -it.now })
-  found = @change_of_rate(gaps, estimated.sum(it => it.before))
+  gaps = real + estimated.map(it => Cost {
+    item: it.item,
+    cents: Pair { before: -it.cents.before, now: -it.cents.now },
+  })
+
+  found = @change_of_rate(gaps, estimated.sum(it => it.cents.before))
   Change(found.charges.filter(charge => charge.cents != 0))
 }
 
 // Adds together the costs that are shares of the same charge.
 fn by_charge(costs: [Cost]) -> List<Cost> {
-  claim result.sum(it => it.before) == costs.sum(it => it.before)
-  claim result.sum(it => it.now) == costs.sum(it => it.now)
+  claim result.sum(it => it.cents.before) == costs.sum(it => it.cents.before)
+  claim result.sum(it => it.cents.now) == costs.sum(it => it.cents.now)
 
   var totals = Map<Text, Cost>()
   for at, cost in costs {
-    invariant totals.values().sum(it => it.before) == costs[..at].sum(it => it.before)
-    invariant totals.values().sum(it => it.now) == costs[..at].sum(it => it.now)
+    invariant totals.values().sum(it => it.cents.before) == costs[..at].sum(it => it.cents.before)
+    invariant totals.values().sum(it => it.cents.now) == costs[..at].sum(it => it.cents.now)
 
     edit total = totals.get_or_insert(cost.item, Cost { item: cost.item })
-    total.before += cost.before
-    total.now += cost.now
+    total.cents.before += cost.cents.before
+    total.cents.now += cost.cents.now
   }
 
   totals.values()

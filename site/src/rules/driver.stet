@@ -1,7 +1,7 @@
 // One cause's part in a change, and whose doing that was.
 import ./bill { Bill }
 import ./company { Platform, Team }
-import ./comparison { Change, Cost, Periods, stretched }
+import ./comparison { Change, Cost, Pair, Periods, stretched }
 import ./money { is_in_proportion, prorate }
 
 // What a reason is about. A team knows an inherited cost by the platform that it came from, and any
@@ -15,25 +15,15 @@ pub type Cause =
   | no_owner(Text)
   | unassigned_at(Platform)
 
-// What a team used of a platform in each period.
-pub data Units { before: Int, now: Int }
+// How a team's reason divides, if it does. `units` is what the team used of the platform.
+pub type Parts = whole | usage(own_use: Int, price: Int, units: Pair) | hours(drawn: Int, idle: Int)
 
-// How a team's reason divides, if it does.
-pub type Parts =
-  | whole
-  | usage(own_use: Int, price: Int, units: Units)
-  | hours(drawn: Int, idle: Int)
-
-// What a cause really cost in each period.
-pub data Paid { before: Int, now: Int }
-
-// `change` leaves out what's due only to the periods' lengths. It's worked out from `before` and
-// `now`, which for a team are estimates.
+// `change` leaves out what's due only to the periods' lengths. It's worked out from the costs in
+// `compared`, which for a team are estimates, and `paid` has the real ones.
 pub type Driver {
   pub readonly cause: Cause,
-  pub readonly before: Int,
-  pub readonly now: Int,
-  pub readonly paid: Paid,
+  pub readonly compared: Pair,
+  pub readonly paid: Pair,
   pub readonly change: Change,
   pub readonly parts: Parts,
 }
@@ -46,8 +36,8 @@ pub data Line { cause: Cause, is_unused: Bool, cost: Cost }
 // Without its change, a cause would have cost the same each day as it did before.
 pub spec fn is_change_of_rate(driver: Driver, periods: Periods) -> Bool {
   is_in_proportion(
-    driver.now - driver.change.cents,
-    driver.before,
+    driver.compared.now - driver.change.cents,
+    driver.compared.before,
     periods.later.length(),
     periods.earlier.length(),
   )
@@ -59,14 +49,14 @@ pub spec fn divides_by_use(driver: Driver, periods: Periods, metered: Bill, team
   :usage(own_use, _, units) = driver.parts else return false
   units.before == metered.usage_in(platform, :team(user), periods.earlier)
     and units.now == metered.usage_in(platform, :team(user), periods.later)
-    and is_own_use(own_use, driver.change.cents, driver.before, units, periods)
+    and is_own_use(own_use, driver.change.cents, driver.compared.before, units, periods)
 }
 
 spec fn is_own_use(
   cents: Int,
   change: Int,
   earlier_cost: Int,
-  units: Units,
+  units: Pair,
   periods: Periods,
 ) -> Bool {
   if units.before == 0 { return cents == change }
@@ -91,38 +81,42 @@ pub fn Driver.new(
   metered: Bill,
   team: Team?,
 ) -> Driver {
-  claim result.before == lines.sum(it => it.cost.before)
-    and result.now == lines.sum(it => it.cost.now)
-  claim result.now - result.change.cents
-    == stretched(periods, carried + result.before) - stretched(periods, carried)
+  claim result.compared.before == lines.sum(it => it.cost.cents.before)
+    and result.compared.now == lines.sum(it => it.cost.cents.now)
+  claim result.compared.now - result.change.cents
+    == stretched(periods, carried + result.compared.before) - stretched(periods, carried)
   claim is_change_of_rate(result, periods) and divides_by_use(result, periods, metered, team)
 
   costs = lines.map(line => line.cost)
-  (before, now) = (costs.sum(it => it.before), costs.sum(it => it.now))
+  compared = Pair { before: costs.sum(it => it.cents.before), now: costs.sum(it => it.cents.now) }
   change = periods.change_of_rate(costs, carried)
   parts: Parts = match (cause, team) {
-    (:inherited(platform), some(user)) =>
-      use_and_price(change.cents, before, units_used(metered, platform, user, periods), periods)
+    (:inherited(platform), some(user)) => use_and_price(
+      change.cents,
+      compared.before,
+      units_used(metered, platform, user, periods),
+      periods,
+    )
     (:own_plan(_), _) => drawn_and_idle(change.cents, lines, carried, periods)
     else => :whole
   }
 
-  Driver { cause, before, now, paid: Paid { before, now }, change, parts }
+  Driver { cause, compared, paid: compared, change, parts }
 }
 
 // This is for a driver whose lines came from an estimate.
-pub fn Driver.beside(take self, paid: Paid) -> Driver { Driver { ..self, paid } }
+pub fn Driver.beside(take self, paid: Pair) -> Driver { Driver { ..self, paid } }
 
-pub fn Driver.is_estimate(self) -> Bool { @paid != Paid { before: @before, now: @now } }
+pub fn Driver.is_estimate(self) -> Bool { @paid != @compared }
 
-fn units_used(metered: Bill, platform: Platform, team: Team, periods: Periods) -> Units {
-  Units {
+fn units_used(metered: Bill, platform: Platform, team: Team, periods: Periods) -> Pair {
+  Pair {
     before: metered.usage_in(platform, :team(team), periods.earlier),
     now: metered.usage_in(platform, :team(team), periods.later),
   }
 }
 
-fn use_and_price(change: Int, earlier_cost: Int, units: Units, periods: Periods) -> Parts {
+fn use_and_price(change: Int, earlier_cost: Int, units: Pair, periods: Periods) -> Parts {
   claim result is :usage(own, price, used)
     and own + price == change
     and used == units
