@@ -40,7 +40,7 @@ pub fn answer_text(
 
   var text = "{subject(filters)}, from {earlier.label()} to {later.label()}\nFilters: {chosen}\n"
   for item, team in adoptions { text.add("{adoption_label(item, team)}.\n") }
-  for period in [earlier, later] {
+  for period in found.periods.both() {
     text.add("Total for {period.label()}: {dollars(books.breakdown(period, filters).total())}\n")
   }
 
@@ -71,7 +71,7 @@ fn part_line(part: Part) -> Text {
 }
 
 pub fn outage_note(found: Explanation, books: Ledger, filters: Filter) -> Text? {
-  outages = outages_behind(books, [found.periods.earlier, found.periods.later], filters)
+  outages = outages_behind(books, found.periods, filters)
   if outages.is_empty() { return none }
   outages.map(outage_sentence).join(" ")
     + " Costs that reach an unmetered platform go to no team, so teams get less from other platforms too."
@@ -138,7 +138,7 @@ fn calendar_reason(found: Explanation) -> Reason {
 fn describe(driver: Driver, periods: Periods, original: Bill) -> Reason {
   var detail = daily_costs(driver.compared, periods)
   if driver.cause is :inherited(platform) | :unassigned_at(platform) {
-    for period in [periods.earlier, periods.later] {
+    for period in periods.both() {
       days = original.unmetered_days(platform, period).size
       if days > 0 {
         detail.add(" · unmetered for {days.with_noun("day", "days")} in {period.label()}")

@@ -21,7 +21,7 @@ fn cents_a_day(cents: Int, period: Period) -> Int {
 // what the team paid.
 fn misleading_lines(books: Ledger, estimate: Ledger, later: Period, filters: Filter) -> List<Text> {
   earlier = later.previous() else return []
-  found = explain_to_team(books, estimate, earlier, later, filters)
+  found = explain_to_team(books, estimate, Periods { earlier, later }, filters)
   lines = answer_text(found, books, filters, Map()).lines().map(line => Text(line))
   (real, estimated) = (
     [earlier, later].map(period => books.totals_by(period, filters, reason_for)),

@@ -3,6 +3,7 @@ import ./rules/adoption { Standing, allowed, standing, with_adoptions }
 import ./rules/calendar { Period }
 import ./rules/change { explain, explain_to_team }
 import ./rules/company { Team }
+import ./rules/comparison { Periods }
 import ./rules/estimate { without_outages }
 import ./rules/filter { Facet, Filter }
 import ./rules/ledger { Ledger }
@@ -34,10 +35,10 @@ pub live books = if @adoptions.size == 0 {
 // This is private, so that nothing but the explanation can show it.
 live estimate = Ledger(without_outages(@books.bill))
 
-pub live explanation = @period.previous().map(earlier => if @filters.team() is none {
-  explain(@books, earlier, @period, @filters)
+pub live explanation = Periods.ending_with(@period).map(periods => if @filters.team() is none {
+  explain(@books, periods, @filters)
 } else {
-  explain_to_team(@books, @estimate, earlier, @period, @filters)
+  explain_to_team(@books, @estimate, periods, @filters)
 })
 
 pub fn show_period(next: Period) { go_to(Selection { ..@chosen, period: next }) }

@@ -39,10 +39,9 @@ pub fn Explanation.total(self) -> Int {
 }
 
 // This is for filters that choose no team.
-pub fn explain(books: Ledger, earlier: Period, later: Period, filters: Filter) -> Explanation {
-  claim accounts_for(result, books, earlier, later, filters)
+pub fn explain(books: Ledger, periods: Periods, filters: Filter) -> Explanation {
+  claim accounts_for(result, books, periods, filters)
 
-  periods = Periods { earlier, later }
   lines = list_lines(books, periods, filters)
   Explanation {
     periods,
@@ -55,18 +54,17 @@ pub fn explain(books: Ledger, earlier: Period, later: Period, filters: Filter) -
 pub fn explain_to_team(
   books: Ledger,
   estimate: Ledger,
-  earlier: Period,
-  later: Period,
+  periods: Periods,
   filters: Filter,
 ) -> Explanation {
-  claim accounts_for(result, books, earlier, later, filters)
+  claim accounts_for(result, books, periods, filters)
   claim every driver in result.drivers {
-    divides_by_use(driver, Periods { earlier, later }, estimate.bill, filters.team())
+    divides_by_use(driver, periods, estimate.bill, filters.team())
   }
 
   claim every driver in result.drivers {
-    before = really_paid(books, earlier, filters, driver.cause)
-    now = really_paid(books, later, filters, driver.cause)
+    before = really_paid(books, periods.earlier, filters, driver.cause)
+    now = really_paid(books, periods.later, filters, driver.cause)
     driver.paid.before == before
       and driver.paid.now == now
       and driver.is_estimate() == (driver.compared.before != before or driver.compared.now != now)
@@ -74,14 +72,12 @@ pub fn explain_to_team(
 
   claim result.outages is some(rest)
     and rest.cents
-      == beyond_calendar(books, earlier, later, filters)
-        - beyond_calendar(estimate, earlier, later, filters)
+      == beyond_calendar(books, periods, filters) - beyond_calendar(estimate, periods, filters)
 
-  periods = Periods { earlier, later }
   real = list_lines(books, periods, filters).map(line => line.cost)
   estimated = list_lines(estimate, periods, filters)
   (paid_before, paid_now) =
-    (paid_by_cause(books, earlier, filters), paid_by_cause(books, later, filters))
+    (paid_by_cause(books, periods.earlier, filters), paid_by_cause(books, periods.later, filters))
   drivers = find_drivers(estimated, periods, estimate.bill, filters.team())
     .map(it => it.beside(Pair {
       before: paid_before.get(it.cause) else 0,
@@ -96,28 +92,22 @@ pub fn explain_to_team(
   }
 }
 
-spec fn accounts_for(
-  found: Explanation,
-  books: Ledger,
-  earlier: Period,
-  later: Period,
-  filters: Filter,
-) -> Bool {
-  before = cents_where(books.entries, earlier, filters)
-  found.total() == cents_where(books.entries, later, filters) - before
+spec fn accounts_for(found: Explanation, books: Ledger, periods: Periods, filters: Filter) -> Bool {
+  before = cents_where(books.entries, periods.earlier, filters)
+  found.total() == cents_where(books.entries, periods.later, filters) - before
     and is_in_proportion(
       found.calendar.cents,
       before,
-      later.length() - earlier.length(),
-      earlier.length(),
+      periods.later.length() - periods.earlier.length(),
+      periods.earlier.length(),
     )
-    and every driver in found.drivers { is_change_of_rate(driver, Periods { earlier, later }) }
+    and every driver in found.drivers { is_change_of_rate(driver, periods) }
 }
 
 // A ledger's change, without what's due to the periods' lengths.
-spec fn beyond_calendar(books: Ledger, earlier: Period, later: Period, filters: Filter) -> Int {
-  cents_where(books.entries, later, filters)
-    - stretched(Periods { earlier, later }, cents_where(books.entries, earlier, filters))
+spec fn beyond_calendar(books: Ledger, periods: Periods, filters: Filter) -> Int {
+  cents_where(books.entries, periods.later, filters)
+    - stretched(periods, cents_where(books.entries, periods.earlier, filters))
 }
 
 spec fn really_paid(books: Ledger, period: Period, filters: Filter, cause: Cause) -> Int {
@@ -242,15 +232,15 @@ pub data Outage { platform: Platform, period: Period, days: Int }
 // Returns the outages that can have moved the matching costs between these periods. Platforms serve
 // each other, so that includes those of a platform that they can reach, but no matching share
 // names.
-pub fn outages_behind(books: Ledger, periods: [Period], filters: Filter) -> List<Outage> {
+pub fn outages_behind(books: Ledger, periods: Periods, filters: Filter) -> List<Outage> {
   // A meter decides only where a shared cost goes, once it has been billed.
   if filters.facets.all(it => it is :service(_) | :intake(_)) { return [] }
 
-  reached = books.bill.reached_from(billed_platforms(books, periods, filters), periods)
+  reached = books.bill.reached_from(billed_platforms(books, periods, filters), periods.both())
   var found = List<Outage>()
   for platform in Platform.all {
     if not reached.has(platform) { continue }
-    outages = periods.map(period => Outage {
+    outages = periods.both().map(period => Outage {
       platform,
       period,
       days: books.bill.unmetered_days(platform, period).size,
@@ -264,8 +254,8 @@ pub fn outages_behind(books: Ledger, periods: [Period], filters: Filter) -> List
   found
 }
 
-fn billed_platforms(books: Ledger, periods: [Period], filters: Filter) -> List<Platform> {
-  intakes = periods.flat_map(
+fn billed_platforms(books: Ledger, periods: Periods, filters: Filter) -> List<Platform> {
+  intakes = periods.both().flat_map(
     period => books.totals_by(period, filters, it => Dimension.intake.facet_of(it)).keys()
   )
   Platform.all.filter(platform => intakes.has(:intake(:platform(platform))))

@@ -6,9 +6,12 @@ import ./helpers { meters_of, nodes, team_filter, unassigned_filter }
 
 const search = team_filter(:search)
 
+fn up_to(later: Period) -> Periods {
+  Periods.ending_with(later) else panic("the period has a past")
+}
+
 fn explained(take original: Bill, later: Period, filters: Filter) -> Explanation {
-  earlier = later.previous() else panic("the period has a past")
-  explain_to_team(Ledger(original), Ledger(without_outages(original)), earlier, later, filters)
+  explain_to_team(Ledger(original), Ledger(without_outages(original)), up_to(later), filters)
 }
 
 test "Search's May is explained by a day, its servers, its idle GPUs and the outage" {
@@ -29,14 +32,14 @@ test "a short month is put down to the calendar alone" {
 
 test "a cause that comes or goes is counted" {
   books = Ledger(round_numbers_bill())
-  expect explain(books, :week(22), :week(23), unassigned_filter).drivers.map(it => it.change.cents)
+  expect explain(books, up_to(:week(23)), unassigned_filter).drivers.map(it => it.change.cents)
     == [420_00]
-  expect explain(books, :week(23), :week(24), unassigned_filter).drivers.map(it => it.change.cents)
+  expect explain(books, up_to(:week(24)), unassigned_filter).drivers.map(it => it.change.cents)
     == [-420_00]
 }
 
 test "an outage and idle hours are no reason for the whole bill to change" {
-  found = explain(Ledger(round_numbers_bill()), :month(4), :month(5), Filter {})
+  found = explain(Ledger(round_numbers_bill()), up_to(:month(5)), Filter {})
   expect found.drivers.map(it => (it.cause, it.change.cents))
     == [(:charge("Search servers"), 31 * 50_00)]
 }
@@ -45,7 +48,7 @@ test "an outage and idle hours are no reason for the whole bill to change" {
 test "an extra day costs a day of the earlier month, however many charges there are" {
   books = Ledger(invent_bill(1))
   expect books.bill.total(:month(4)) == 287_255_15
-  expect explain(books, :month(4), :month(5), Filter {}).calendar.cents == 9_575_17
+  expect explain(books, up_to(:month(5)), Filter {}).calendar.cents == 9_575_17
 }
 
 fn charges_of(change: Change) -> List<(Text, Int)> {
@@ -54,11 +57,11 @@ fn charges_of(change: Change) -> List<(Text, Int)> {
 
 test "each reason has the charges behind it, largest first whether they rose or fell" {
   books = Ledger(round_numbers_bill())
-  may = explain(books, :month(4), :month(5), unassigned_filter)
+  may = explain(books, up_to(:month(5)), unassigned_filter)
   expect charges_of(may.drivers[0].change) == [("Cluster nodes", 300_00), ("Log storage", 120_00)]
   expect charges_of(may.calendar) == [("VPN gateways", 10_00), ("Forgotten disks", 5_00)]
 
-  week = explain(books, :week(23), :week(24), unassigned_filter)
+  week = explain(books, up_to(:week(24)), unassigned_filter)
   expect charges_of(week.drivers[0].change)
     == [("Cluster nodes", -300_00), ("Log storage", -120_00)]
   expect week.calendar.charges.is_empty()
@@ -136,7 +139,7 @@ test "only a plan's buyer has its hours as one reason, which is ranked by its la
 
 test "a meter that went out is an outage, and one that was never there isn't" {
   books = Ledger(round_numbers_bill())
-  expect outages_behind(books, [:month(4), :month(5)], search)
+  expect outages_behind(books, up_to(:month(5)), search)
     == [Outage { platform: :monitoring, period: :month(5), days: 2 }]
-  expect outages_behind(books, [:month(3), :month(4)], unassigned_filter).is_empty()
+  expect outages_behind(books, up_to(:month(4)), unassigned_filter).is_empty()
 }

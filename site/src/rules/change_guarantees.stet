@@ -3,6 +3,7 @@ import ./bill { Bill }
 import ./calendar { Day, Period }
 import ./change { explain_to_team }
 import ./company { Platform }
+import ./comparison { Periods }
 import ./estimate { is_outage, without_outages }
 import ./filter { Filter }
 import ./ledger { Entry, Ledger, cents_where }
@@ -13,17 +14,12 @@ spec fn has_no_outage(original: Bill, period: Period) -> Bool {
   }
 }
 
-pub proof fn working_meters_get_no_blame(
-  original: Bill,
-  earlier: Period,
-  later: Period,
-  filters: Filter,
-) {
-  require has_no_outage(original, earlier), has_no_outage(original, later)
+pub proof fn working_meters_get_no_blame(original: Bill, periods: Periods, filters: Filter) {
+  require has_no_outage(original, periods.earlier), has_no_outage(original, periods.later)
   claim if Ledger(original) returns books {
     if without_outages(original) returns filled {
       if Ledger(filled) returns estimate {
-        if explain_to_team(books, estimate, earlier, later, filters) returns found {
+        if explain_to_team(books, estimate, periods, filters) returns found {
           found.outages?.cents == 0
         }
       }
@@ -33,8 +29,8 @@ pub proof fn working_meters_get_no_blame(
   if Ledger(original) returns books {
     if without_outages(original) returns filled {
       if Ledger(filled) returns estimate {
-        same_shares_cost_the_same(books.entries, estimate.entries, earlier, filters)
-        same_shares_cost_the_same(books.entries, estimate.entries, later, filters)
+        same_shares_cost_the_same(books.entries, estimate.entries, periods.earlier, filters)
+        same_shares_cost_the_same(books.entries, estimate.entries, periods.later, filters)
       }
     }
   }

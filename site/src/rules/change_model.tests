@@ -5,6 +5,7 @@ import ./bill { Bill, Reading }
 import ./calendar { Day, Period, day_count, months, weeks }
 import ./change { Explanation, explain_to_team }
 import ./company { Owner, Platform, Team }
+import ./comparison { Periods }
 import ./driver { Driver }
 import ./estimate { without_outages }
 import ./filter { Facet, Filter }
@@ -151,7 +152,7 @@ fn expect_as_modeled(original: Bill, periods: [Period], others: [Facet]) {
     for team in Team.all {
       alone = team_filter(team)
       for filters in [alone] + others.map(facet => alone.choosing(facet)) {
-        found = explain_to_team(books, estimate, earlier, later, filters)
+        found = explain_to_team(books, estimate, Periods { earlier, later }, filters)
         (actual, expected) =
           (figures_of(found), modeled(books, filled, earlier, later, team, filters))
         wrong = (actual.keys() + expected.keys()).filter(

@@ -4,6 +4,13 @@ import ./money { is_in_proportion, prorate }
 
 pub data Periods { earlier: Period, later: Period }
 
+// The first month and the first week have nothing to be compared with.
+pub fn Periods.ending_with(later: Period) -> Periods? {
+  Periods { earlier: try later.previous(), later }
+}
+
+pub fn Periods.both(self) -> List<Period> { [@earlier, @later] }
+
 // A figure for each of the two periods.
 pub data Pair { before: Int = 0, now: Int = 0 }
 

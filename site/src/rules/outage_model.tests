@@ -5,6 +5,7 @@ import ./bill { Bill, Reading }
 import ./calendar { Period, months }
 import ./change { Outage, outages_behind }
 import ./company { Owner, Platform }
+import ./comparison { Periods }
 import ./filter { Dimension, Filter }
 import ./helpers { nodes, prepaid }
 import ./ledger { Ledger }
@@ -41,7 +42,8 @@ fn outages_in(original: Bill, periods: [Period]) -> List<Outage> {
   })
 }
 
-fn expect_as_modeled(books: Ledger, periods: [Period]) {
+fn expect_as_modeled(books: Ledger, earlier: Period, later: Period) {
+  periods = [earlier, later]
   (closed, outages) = (closed_groups(books.bill, periods), outages_in(books.bill, periods))
   shares = books.entries
     .filter(entry => periods.any(period => period.has(entry.charge.origin.day)))
@@ -56,7 +58,7 @@ fn expect_as_modeled(books: Ledger, periods: [Period]) {
       }))
 
       holding = closed.filter(group => billed.all(platform => group.has(platform)))
-      expect outages_behind(books, periods, filters)
+      expect outages_behind(books, Periods { earlier, later }, filters)
         == outages.filter(outage => holding.all(group => group.has(outage.platform)))
     }
   }
@@ -65,7 +67,7 @@ fn expect_as_modeled(books: Ledger, periods: [Period]) {
 test "an invented bill's outages are named as the model names them" {
   set_time_limit(120s)
   books = Ledger(invent_bill(each(1, 2)))
-  for later in [3, 5] { expect_as_modeled(books, months[later - 1..=later]) }
+  for later in [3, 5] { expect_as_modeled(books, months[later - 1], months[later]) }
 }
 
 // The first two weeks are compared, so the third's charges and readings mustn't count.
@@ -96,5 +98,5 @@ test "so are the outages in any readings, for any charges and plans" (
     )
   }
 
-  expect_as_modeled(Ledger(original), [:week(0), :week(1)])
+  expect_as_modeled(Ledger(original), :week(0), :week(1))
 }
