@@ -5,11 +5,11 @@ import ./copying { BrowserCopier, Copier }
 import ./state
 import ./views/adopted { Adopted }
 import ./views/charges { Charges }
+import ./views/facet_list { FacetList }
 import ./views/flow_chart { FlowChart }
 import ./views/method { Method }
 import ./views/plans { Plans }
 import ./views/reasons { Reasons }
-import ./views/subtotals { Subtotals }
 import ./views/summary { Balance, Summary }
 import ./views/top_bar { TopBar }
 import ./views/trace_sheet { OpenTrace }
@@ -41,8 +41,8 @@ view Page() {
     </div>
     <div class="band spread">
       <div class="band lists">
-        <Subtotals title="Teams" dimension={:payer}/>
-        <Subtotals title="Services" dimension={:service}/>
+        <FacetList title="Teams" dimension={:payer}/>
+        <FacetList title="Services" dimension={:service}/>
       </div>
       <FlowChart/>
     </div>

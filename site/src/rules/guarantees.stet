@@ -7,7 +7,7 @@ import ./fairness {
   reaches, serves, units_used, units_used_by_teams,
 }
 import ./filter { Filter, Payer }
-import ./ledger { Entry, Ledger, Subtotal, cents_where, matching_cents, matching_cents_of_kind }
+import ./ledger { Entry, Ledger, FacetTotal, cents_where, matching_cents, matching_cents_of_kind }
 
 part proofs/guarantees
 
@@ -22,7 +22,7 @@ pub proof fn teams_and_unassigned_equal_the_bill(books: Ledger, period: Period) 
 // With no filter on, the total is the bill, and so are the teams' rows with the one for unassigned
 // costs.
 pub proof fn the_whole_bill_is_listed(books: Ledger, period: Period) {
-  spec rows = books.subtotals(period, Filter {}, :payer)
+  spec rows = books.facet_totals(period, Filter {}, :payer)
   claim books.breakdown(period, Filter {}).total() == books.bill.total(period)
   claim rows.sum(row_cents) == books.bill.total(period)
 
@@ -52,10 +52,10 @@ pub proof fn choosing_a_team_changes_no_charge(
   team: Team,
 ) {
   spec after = before.choosing(:payer(:team(team)))
-  spec rows = books.subtotals(period, before, :payer)
+  spec rows = books.facet_totals(period, before, :payer)
   claim rows.get(Int(team))
-    == Subtotal { facet: :payer(:team(team)), amount: books.breakdown(period, after) }
-  claim books.subtotals(period, after, :payer) == rows
+    == FacetTotal { facet: :payer(:team(team)), amount: books.breakdown(period, after) }
+  claim books.facet_totals(period, after, :payer) == rows
 
   prove identical(after.without(:payer).facets, before.without(:payer).facets)
 }
@@ -199,7 +199,7 @@ spec fn all_units(meters: Meters, platform: Platform) -> Int {
   readings.sum(reading => reading.units)
 }
 
-spec fn row_cents(row: Subtotal) -> Int {
+spec fn row_cents(row: FacetTotal) -> Int {
   row.amount.direct + row.amount.inherited + row.amount.unused + row.amount.unassigned
 }
 

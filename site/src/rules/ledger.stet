@@ -184,18 +184,18 @@ pub fn Ledger.unassigned_idle(self, period: Period, filter: Filter) -> Int {
   @totals_by(period, others, it => it.is_unused and it.kind() == :unassigned).get(true) else 0
 }
 
-pub data Subtotal { key facet: Facet, amount: Breakdown }
+pub data FacetTotal { key facet: Facet, amount: Breakdown }
 
 // Returns a row for each facet of a dimension. The filter's own choice in that dimension is set
 // aside, so the list of teams still shows the others while one of them is chosen.
-pub fn Ledger.subtotals(
+pub fn Ledger.facet_totals(
   self,
   period: Period,
   filter: Filter,
   dimension: Dimension,
-) -> List<Subtotal> {
+) -> List<FacetTotal> {
   dimension.facets()
-    .map(facet => Subtotal { facet, amount: @breakdown(period, filter.choosing(facet)) })
+    .map(facet => FacetTotal { facet, amount: @breakdown(period, filter.choosing(facet)) })
 }
 
 pub data Reconciliation { teams: Int, unassigned: Int, billed: Int }

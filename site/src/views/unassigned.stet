@@ -7,7 +7,7 @@ import ../wording { dollars }
 pub view Unassigned() {
   live scope = state.filters.without(:kind).choosing(:payer(:nobody))
   live rows =
-    state.books.subtotals(state.period, @scope, :outlet).filter(row => row.amount.total() > 0)
+    state.books.facet_totals(state.period, @scope, :outlet).filter(row => row.amount.total() > 0)
 
   <section class="panel unassigned kind-unassigned">
     <hgroup>

@@ -58,7 +58,7 @@ proof fn no_filter_keeps_every_cent(entries: [Entry], period: Period) {
   if entries.size > 0 { no_filter_keeps_every_cent(entries[1..], period) }
 }
 
-proof fn payers_rows_have_every_cent(rows: [Subtotal], entries: [Entry], period: Period) {
+proof fn payers_rows_have_every_cent(rows: [FacetTotal], entries: [Entry], period: Period) {
   require rows.size == Team.all.size + 1
   require every team: Team {
     row_cents(rows[Int(team)]) == cents_where(entries, period, only(:team(team)))
@@ -72,7 +72,7 @@ proof fn payers_rows_have_every_cent(rows: [Subtotal], entries: [Entry], period:
   no_filter_keeps_every_cent(entries, period)
 }
 
-proof fn teams_and_one_more_row(rows: [Subtotal]) {
+proof fn teams_and_one_more_row(rows: [FacetTotal]) {
   require rows.size == Team.all.size + 1
   claim rows.sum(row_cents)
     == Team.all.sum(team => row_cents(rows[Int(team)])) + row_cents(rows[Team.all.size])

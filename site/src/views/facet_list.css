@@ -1,5 +1,5 @@
-.subtotals { gap: 0.3rem; }
-.subtotals > div { display: grid; flex: 1; }
+.facet-list { gap: 0.3rem; }
+.facet-list > div { display: grid; flex: 1; }
 header { display: flex; align-items: baseline; justify-content: space-between; }
 
 button {

@@ -1,17 +1,17 @@
 import ../rules/filter { Dimension }
-import ../rules/ledger { Subtotal }
+import ../rules/ledger { FacetTotal }
 import ../state
 import ../wording { dollars, growth }
 import ./bars { StackedBar, bar_tip }
 
 // A list of teams or of services, in which a click on one filters the page to it.
-pub view Subtotals(title: Str, dimension: Dimension) {
-  live rows = state.books.subtotals(state.period, state.filters, dimension)
+pub view FacetList(title: Str, dimension: Dimension) {
+  live rows = state.books.facet_totals(state.period, state.filters, dimension)
   live earlier =
-    state.period.previous().map(it => state.books.subtotals(it, state.filters, dimension))
+    state.period.previous().map(it => state.books.facet_totals(it, state.filters, dimension))
   live scale = @rows.map(row => row.amount.total()).max() else 0
 
-  <section class="panel subtotals by-{dimension.name}">
+  <section class="panel facet-list by-{dimension.name}">
     <header>
       <h2>{title}</h2>
       if state.period.previous() is some(previous) {
@@ -26,7 +26,7 @@ pub view Subtotals(title: Str, dimension: Dimension) {
   </section>
 }
 
-view Row(row: Subtotal, before: Int?, scale: Int) {
+view Row(row: FacetTotal, before: Int?, scale: Int) {
   <button
     class="plain"
     aria-label="Filter to {row.facet.label()}"
