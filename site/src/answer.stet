@@ -2,12 +2,14 @@
 import ./rules/adoption { Adoptions }
 import ./rules/bill { Bill }
 import ./rules/calendar { Period }
-import ./rules/change { Explanation, Outage, outages_behind }
+import ./rules/change { Explanation }
 import ./rules/comparison { Change, Pair, Periods }
 import ./rules/driver { Cause, Driver }
 import ./rules/filter { Filter }
 import ./rules/ledger { Ledger }
+import ./rules/outages { Outage, outages_behind }
 import ./rules/share { Kind }
+import ./rules/subtotals { Subtotals }
 import ./wording {
   adoption_label, dollars, full_label, signed_dollars, subject, unit_price, units_a_day,
 }
@@ -88,7 +90,7 @@ pub fn heading(cents: Int) -> Text {
 }
 
 pub fn subtotals(found: Explanation) -> List<Part> {
-  sums = found.answer() else return []
+  sums = Subtotals.of(found) else return []
   [
     Part { label: "Own spending", cents: sums.own_spending },
     Part { label: "Platform prices", cents: sums.platform_prices },

@@ -40,22 +40,6 @@ pub fn Bill.usage_in(self, platform: Platform, user: Owner, period: Period) -> I
   period.days().sum(day => usage(@meters_on(day), platform, user))
 }
 
-// Returns these platforms, and every other that a chain of the periods' readings leads to.
-pub fn Bill.reached_from(self, starts: [Platform], periods: [Period]) -> List<Platform> {
-  var reached: List<Platform> = starts, followed = 0
-  while followed < reached.size {
-    platform = reached[followed]
-    users = Platform.all.filter(
-      user => not reached.has(user)
-        and periods.any(period => @usage_in(platform, :platform(user), period) > 0)
-    )
-    reached.append(users)
-    followed += 1
-  }
-
-  reached
-}
-
 pub fn Bill.plans_bought_by(self, buyer: Owner) -> Set<Text> {
   var names = Set<Text>()
   for charge in @charges {

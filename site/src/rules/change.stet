@@ -1,10 +1,10 @@
 // Explains the difference between two periods, as reasons that add up to it exactly.
 import ./bill { Bill }
 import ./calendar { Period }
-import ./company { Platform, Team }
+import ./company { Team }
 import ./comparison { Change, Cost, Pair, Periods, stretched }
 import ./driver { Cause, Driver, Line, divides_by_use, is_change_of_rate }
-import ./filter { Dimension, Filter }
+import ./filter { Filter }
 import ./ledger { Ledger, cents_such_that, cents_where }
 import ./money { is_in_proportion }
 import ./share { Share }
@@ -205,58 +205,4 @@ fn by_cause(lines: [Line]) -> List<Group> {
   }
 
   groups.values()
-}
-
-// Whose doing a change was.
-pub data Answer { own_spending: Int, platform_prices: Int, meter_outages: Int, calendar: Int }
-
-// Only a team's explanation has an answer.
-pub fn Explanation.answer(self) -> Answer? {
-  claim (result is none) == (@outages is none)
-  claim if result is some(sums) {
-    sums.own_spending + sums.platform_prices + sums.meter_outages + sums.calendar == @total()
-      and sums.meter_outages == @outages?.cents
-      and sums.calendar == @calendar.cents
-  }
-
-  Answer {
-    own_spending: @drivers.sum(driver => driver.own_spending()),
-    platform_prices: @drivers.sum(driver => driver.platform_price()),
-    meter_outages: (try @outages).cents,
-    calendar: @calendar.cents,
-  }
-}
-
-pub data Outage { platform: Platform, period: Period, days: Int }
-
-// Returns the outages that can have moved the matching costs between these periods. Platforms serve
-// each other, so that includes those of a platform that they can reach, but no matching share
-// names.
-pub fn outages_behind(books: Ledger, periods: Periods, filters: Filter) -> List<Outage> {
-  // A meter decides only where a shared cost goes, once it has been billed.
-  if filters.facets.all(it => it is :service(_) | :intake(_)) { return [] }
-
-  reached = books.bill.reached_from(billed_platforms(books, periods, filters), periods.both())
-  var found = List<Outage>()
-  for platform in Platform.all {
-    if not reached.has(platform) { continue }
-    outages = periods.both().map(period => Outage {
-      platform,
-      period,
-      days: books.bill.unmetered_days(platform, period).size,
-    })
-
-    // A platform that's never metered is no reason for a change.
-    if outages.all(it => it.days == it.period.length()) { continue }
-    found.append(outages.filter(it => it.days > 0))
-  }
-
-  found
-}
-
-fn billed_platforms(books: Ledger, periods: Periods, filters: Filter) -> List<Platform> {
-  intakes = periods.both().flat_map(
-    period => books.totals_by(period, filters, it => Dimension.intake.facet_of(it)).keys()
-  )
-  Platform.all.filter(platform => intakes.has(:intake(:platform(platform))))
 }

@@ -1,14 +1,10 @@
 import ../samples/invented { invent_bill }
 import ../samples/round_numbers { round_numbers_bill }
-import ./company { Owner }
+import ./company { Owner, Platform }
 import ./estimate { without_outages }
-import ./helpers { meters_of, nodes, team_filter, unassigned_filter }
+import ./helpers { meters_of, nodes, team_filter, unassigned_filter, up_to }
 
 const search = team_filter(:search)
-
-fn up_to(later: Period) -> Periods {
-  Periods.ending_with(later) else panic("the period has a past")
-}
 
 fn explained(take original: Bill, later: Period, filters: Filter) -> Explanation {
   explain_to_team(Ledger(original), Ledger(without_outages(original)), up_to(later), filters)
@@ -135,11 +131,4 @@ test "only a plan's buyer has its hours as one reason, which is ranked by its la
   expect causes.has(:direct("Reserved GPUs"))
   expect causes.has(:direct("Reserved compute"))
   expect causes.has(:left_idle("Reserved compute"))
-}
-
-test "a meter that went out is an outage, and one that was never there isn't" {
-  books = Ledger(round_numbers_bill())
-  expect outages_behind(books, up_to(:month(5)), search)
-    == [Outage { platform: :monitoring, period: :month(5), days: 2 }]
-  expect outages_behind(books, up_to(:month(4)), unassigned_filter).is_empty()
 }

@@ -11,6 +11,7 @@ import ./estimate { without_outages }
 import ./filter { Facet, Filter }
 import ./helpers { generated_meters, nodes, prepaid, team_filter }
 import ./ledger { Ledger }
+import ./subtotals { Subtotals }
 
 // Every amount in an explanation, in cents, by a name such as "kubernetes/Log storage".
 type Figures = Map<Text, F64>
@@ -113,7 +114,7 @@ fn name_of(driver: Driver) -> Text {
 }
 
 fn figures_of(found: Explanation) -> Figures {
-  sums = found.answer() else panic("a team has an answer")
+  sums = Subtotals.of(found) else panic("a team has subtotals")
   var named: List<(Text, Int)> = [
     ("own", sums.own_spending),
     ("prices", sums.platform_prices),

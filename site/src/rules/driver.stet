@@ -1,4 +1,4 @@
-// One cause's part in a change, and whose doing that was.
+// One cause's part in a change, and how that divides.
 import ./bill { Bill }
 import ./company { Platform, Team }
 import ./comparison { Change, Cost, Pair, Periods, stretched }
@@ -146,21 +146,4 @@ pub fn Driver.weight(self) -> Int {
   }
 
   max(@change.cents.abs(), largest_part)
-}
-
-pub fn Driver.own_spending(self) -> Int {
-  match @parts {
-    :usage(own_use, _, _) => own_use
-    :hours(drawn, idle) => drawn + idle
-    :whole => if @cause is :left_idle(_) { 0 } else { @change.cents }
-  }
-}
-
-// A team's own idle hours are part of its plan, so any others were passed on by a platform.
-pub fn Driver.platform_price(self) -> Int {
-  match @parts {
-    :usage(_, price, _) => price
-    :hours(_, _) => 0
-    :whole => if @cause is :left_idle(_) { @change.cents } else { 0 }
-  }
 }

@@ -1,13 +1,19 @@
 // The pieces that the rules' tests build their little bills from.
 import ./bill { Charge, Coverage, Meters, Origin, Reading, days_in_term }
-import ./calendar { Day }
+import ./calendar { Day, Period }
 import ./company { Owner, Platform, Team }
+import ./comparison { Periods }
 import ./filter { Filter }
 import ./money { Cents }
 
 pub const unassigned_filter = Filter.only(:payer(:nobody))
 
 pub fn team_filter(team: Team) -> Filter { Filter.only(:payer(:team(team))) }
+
+// A period and the one before it.
+pub fn up_to(later: Period) -> Periods {
+  Periods.ending_with(later) else panic("the period has a past")
+}
 
 // An ordinary charge, which is called "Nodes" unless a test needs to tell several apart.
 pub fn nodes(day: Day, owner: Owner?, cents: Cents, item: Str = "Nodes") -> Charge {

@@ -3,12 +3,12 @@
 import ../samples/invented { invent_bill }
 import ./bill { Bill, Reading }
 import ./calendar { Period, months }
-import ./change { Outage, outages_behind }
 import ./company { Owner, Platform }
 import ./comparison { Periods }
 import ./filter { Dimension, Filter }
 import ./helpers { nodes, prepaid }
 import ./ledger { Ledger }
+import ./outages { Outage, outages_behind }
 
 const groups: List<List<Platform>> = List.filled_by(
   2.pow(Platform.all.size),
