@@ -1,4 +1,4 @@
-// Puts the explanation of a change into words.
+// Puts the explanation of a change into words, for the page and for the copied text.
 import ./rules/adoption { Adoptions }
 import ./rules/bill { Bill }
 import ./rules/calendar { Period }
@@ -14,7 +14,12 @@ import ./wording {
   adoption_label, dollars, full_label, signed_dollars, subject, unit_price, units_a_day,
 }
 
-pub data Part { key label: Text, cents: Int, detail: Text? = none, is_estimate: Bool = false }
+const most_listed_drivers = 8
+
+pub data Subtotal { key label: Text, cents: Int, is_estimate: Bool = false }
+
+// One of the two amounts that a team's reason may divide into.
+pub data Part { key label: Text, cents: Int, detail: Text? = none }
 
 pub data Reason {
   key title: Text,
@@ -26,14 +31,52 @@ pub data Reason {
   paid: Text? = none,
 }
 
+// All that a lead is told of a change. `reasons` has every reason, and on the page each of them is
+// either `listed` or `folded` into "Everything else".
+pub data Answer {
+  periods: Periods,
+  cents: Int,
+  subtotals: List<Subtotal>,
+  reasons: List<Reason>,
+  listed: List<Reason>,
+  folded: List<Reason>,
+  biggest: Reason?,
+  outage_note: Text?,
+}
+
+pub fn Answer.new(found: Explanation, books: Ledger, filters: Filter) -> Answer {
+  // The drivers come heaviest first, so it's the lightest that are folded.
+  drivers = found.drivers.map(driver => describe(driver, found.periods, books.bill))
+  standing = standing_reasons(found)
+  shown = min(most_listed_drivers, drivers.size)
+  Answer {
+    periods: found.periods,
+    cents: found.total(),
+    subtotals: describe_subtotals(found),
+    reasons: in_order(drivers + standing),
+    listed: in_order(drivers[..shown] + standing),
+    folded: drivers[shown..],
+    biggest: biggest_reason(drivers + standing, found.total()),
+    outage_note: outage_note(books, found.periods, filters),
+  }
+}
+
+// From the largest rise to the deepest fall.
+fn in_order(reasons: [Reason]) -> List<Reason> { reasons.sorted_by(it => -it.change.cents) }
+
+// Returns the largest reason in the direction that the total moved.
+fn biggest_reason(reasons: [Reason], total: Int) -> Reason? {
+  reasons.filter(it => it.change.cents * total > 0).max_by(it => it.change.cents.abs())
+}
+
+pub fn Answer.heading(self) -> Text {
+  if @cents == 0 { return "Why it stayed the same" }
+  "Why it {if @cents > 0 { "grew" } else { "fell" }} by {dollars(@cents.abs())}"
+}
+
 // The whole answer as plain text, for someone who can't see the page.
-pub fn answer_text(
-  found: Explanation,
-  books: Ledger,
-  filters: Filter,
-  adoptions: Adoptions,
-) -> Text {
-  (earlier, later) = (found.periods.earlier, found.periods.later)
+pub fn Answer.plain_text(self, books: Ledger, filters: Filter, adoptions: Adoptions) -> Text {
+  (earlier, later) = (@periods.earlier, @periods.later)
   chosen = if filters.facets.is_empty() {
     "none"
   } else {
@@ -42,24 +85,25 @@ pub fn answer_text(
 
   var text = "{subject(filters)}, from {earlier.label()} to {later.label()}\nFilters: {chosen}\n"
   for item, team in adoptions { text.add("{adoption_label(item, team)}.\n") }
-  for period in found.periods.both() {
+  for period in @periods.both() {
     text.add("Total for {period.label()}: {dollars(books.breakdown(period, filters).total())}\n")
   }
 
-  text.add("Change: {signed_dollars(found.total())}\n")
-  sums = subtotals(found)
-  if not sums.is_empty() { text.add("\n{sums.map(part_line).join("\n")}\n") }
+  text.add("Change: {signed_dollars(@cents)}\n")
+  if not @subtotals.is_empty() { text.add("\n") }
+  for sum in @subtotals {
+    text.add("{sum.label}: {marked_amount(sum.cents, sum.is_estimate)}\n")
+  }
 
-  reasons = in_order(driver_reasons(found, books.bill) + standing_reasons(found))
-  text.add(if reasons.is_empty() { "\nNothing rose or fell.\n" } else { "\nReasons:\n" })
-  for reason in reasons {
+  text.add(if @reasons.is_empty() { "\nNothing rose or fell.\n" } else { "\nReasons:\n" })
+  for reason in @reasons {
     amount = marked_amount(reason.change.cents, reason.is_estimate)
     text.add("• {reason.title}: {amount} ({reason.detail})\n")
     if reason.paid is some(paid) { text.add("    {paid}\n") }
     for part in reason.parts { text.add("    {part_line(part)}\n") }
   }
 
-  if outage_note(found, books, filters) is some(note) { text.add("\n{note}\n") }
+  if @outage_note is some(note) { text.add("\n{note}\n") }
   text
 }
 
@@ -68,12 +112,12 @@ fn marked_amount(cents: Int, is_estimate: Bool) -> Text {
 }
 
 fn part_line(part: Part) -> Text {
-  line = "{part.label}: {marked_amount(part.cents, part.is_estimate)}"
+  line = "{part.label}: {signed_dollars(part.cents)}"
   if part.detail is some(detail) { "{line} ({detail})" } else { line }
 }
 
-pub fn outage_note(found: Explanation, books: Ledger, filters: Filter) -> Text? {
-  outages = outages_behind(books, found.periods, filters)
+fn outage_note(books: Ledger, periods: Periods, filters: Filter) -> Text? {
+  outages = outages_behind(books, periods, filters)
   if outages.is_empty() { return none }
   outages.map(outage_sentence).join(" ")
     + " Costs that reach an unmetered platform go to no team, so teams get less from other platforms too."
@@ -84,32 +128,22 @@ fn outage_sentence(outage: Outage) -> Text {
   "{outage.platform.label} was unmetered for {days} in {outage.period.label()}."
 }
 
-pub fn heading(cents: Int) -> Text {
-  if cents == 0 { return "Why it stayed the same" }
-  "Why it {if cents > 0 { "grew" } else { "fell" }} by {dollars(cents.abs())}"
-}
-
-pub fn subtotals(found: Explanation) -> List<Part> {
+fn describe_subtotals(found: Explanation) -> List<Subtotal> {
   sums = Subtotals.of(found) else return []
   [
-    Part { label: "Own spending", cents: sums.own_spending },
-    Part { label: "Platform prices", cents: sums.platform_prices },
-    Part {
+    Subtotal { label: "Own spending", cents: sums.own_spending },
+    Subtotal { label: "Platform prices", cents: sums.platform_prices },
+    Subtotal {
       label: "Meter outages",
       cents: sums.meter_outages,
       is_estimate: sums.meter_outages != 0,
     },
-    Part { label: "Calendar", cents: sums.calendar },
+    Subtotal { label: "Calendar", cents: sums.calendar },
   ]
 }
 
-// The reasons for charges and platforms, with those that a short list should keep first.
-pub fn driver_reasons(found: Explanation, original: Bill) -> List<Reason> {
-  found.drivers.map(driver => describe(driver, found.periods, original))
-}
-
 // The reasons that are listed however small they are.
-pub fn standing_reasons(found: Explanation) -> List<Reason> {
+fn standing_reasons(found: Explanation) -> List<Reason> {
   var reasons: List<Reason> = [calendar_reason(found)]
   if found.outages is some(change) {
     reasons.push(Reason {
@@ -123,9 +157,6 @@ pub fn standing_reasons(found: Explanation) -> List<Reason> {
 
   reasons.filter(reason => reason.change.cents != 0)
 }
-
-// From the largest rise to the deepest fall.
-pub fn in_order(reasons: [Reason]) -> List<Reason> { reasons.sorted_by(it => -it.change.cents) }
 
 fn calendar_reason(found: Explanation) -> Reason {
   earlier = found.periods.earlier

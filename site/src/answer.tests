@@ -22,7 +22,8 @@ fn cents_a_day(cents: Int, period: Period) -> Int {
 fn misleading_lines(books: Ledger, estimate: Ledger, later: Period, filters: Filter) -> List<Text> {
   earlier = later.previous() else return []
   found = explain_to_team(books, estimate, Periods { earlier, later }, filters)
-  lines = answer_text(found, books, filters, Map()).lines().map(line => Text(line))
+  lines =
+    Answer(found, books, filters).plain_text(books, filters, Map()).lines().map(line => Text(line))
   (real, estimated) = (
     [earlier, later].map(period => books.totals_by(period, filters, reason_for)),
     [earlier, later].map(period => estimate.totals_by(period, filters, reason_for)),

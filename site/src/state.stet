@@ -1,4 +1,5 @@
 import router
+import ./answer { Answer }
 import ./rules/adoption { Standing, allowed, standing, with_adoptions }
 import ./rules/calendar { Period }
 import ./rules/change { explain, explain_to_team }
@@ -35,11 +36,13 @@ pub live books = if @adoptions.size == 0 {
 // This is private, so that nothing but the explanation can show it.
 live estimate = Ledger(without_outages(@books.bill))
 
-pub live explanation = Periods.ending_with(@period).map(periods => if @filters.team() is none {
+live explanation = Periods.ending_with(@period).map(periods => if @filters.team() is none {
   explain(@books, periods, @filters)
 } else {
   explain_to_team(@books, @estimate, periods, @filters)
 })
+
+pub live answer = @explanation.map(found => Answer(found, @books, @filters))
 
 pub fn show_period(next: Period) { go_to(Selection { ..@chosen, period: next }) }
 

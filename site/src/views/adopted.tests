@@ -171,7 +171,7 @@ test "an adopted charge is in its team's reasons" {
   tab.click("Filter to Search")
   expect tab.texts(css(".reasons h2")) == ["Why it grew by $1,767.00"]
   expect tab.texts(css(".comparison")) == ["▲ 16% · $11,340.00 in April"]
-  expect tab.texts(css(".answer dd")) == ["+$1,550.00", "$0.00", "−$161.00 Estimate", "+$378.00"]
+  expect tab.texts(css(".subtotals dd")) == ["+$1,550.00", "$0.00", "−$161.00 Estimate", "+$378.00"]
   tab.click(reason("A longer month"))
   expect tab.texts(css(".behind li")).size == 5
   expect tab.texts(css(".behind li")).last() == "Forgotten disks +$5.00"

@@ -3,11 +3,11 @@
 header { display: flex; flex-wrap: wrap; align-items: start; justify-content: space-between; gap: 0.5rem; }
 hgroup { flex: 1 1 18rem; }
 
-.answer { grid-template-columns: repeat(4, minmax(0, 1fr)); gap: 0.5rem; margin: 0; break-inside: avoid; }
-.answer div { gap: 0; padding: 0.5rem 0.7rem; border: 0; border-radius: 0.5rem; background: var(--secondary); }
-.answer dt { font-size: 0.8125rem; }
-.answer dd { font-size: 1.1rem; }
-.answer :global(.estimate) { background: var(--card); }
+.subtotals { grid-template-columns: repeat(4, minmax(0, 1fr)); gap: 0.5rem; margin: 0; break-inside: avoid; }
+.subtotals div { gap: 0; padding: 0.5rem 0.7rem; border: 0; border-radius: 0.5rem; background: var(--secondary); }
+.subtotals dt { font-size: 0.8125rem; }
+.subtotals dd { font-size: 1.1rem; }
+.subtotals :global(.estimate) { background: var(--card); }
 
 ul { display: grid; margin: 0; padding: 0; list-style: none; }
 
@@ -59,7 +59,7 @@ strong { text-align: end; }
 }
 
 @media (max-width: 40rem) {
-  .answer { grid-template-columns: repeat(2, minmax(0, 1fr)); }
+  .subtotals { grid-template-columns: repeat(2, minmax(0, 1fr)); }
   summary { grid-template-columns: minmax(0, 1fr) 6rem; padding-bottom: 0.7rem; }
   .about { grid-column: 1 / -1; }
   .track { margin-inline-start: 1.25rem; }

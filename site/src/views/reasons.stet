@@ -1,10 +1,7 @@
 import icons { Icon }
 import widgets/toasts
-import ../answer {
-  Reason, answer_text, driver_reasons, heading, in_order, outage_note, standing_reasons, subtotals,
-}
+import ../answer { Answer, Reason, Subtotal }
 import ../copying { Copier }
-import ../rules/change { Explanation }
 import ../rules/share { Kind }
 import ../state
 import ../wording { subject }
@@ -12,15 +9,13 @@ import ./amount { Amount }
 import ./bars { percent_of }
 import ./trace_sheet { open_trace }
 
-const most_drivers = 8
-
 // The bars share a scale, which runs for `span` cents from the deepest fall.
 data Scale { deepest_fall: Int, span: Int }
 
 pub view Reasons() {
   <section class="panel reasons" id="reasons" tabindex="-1">
-    if state.explanation is some(found) {
-      <ReasonList found={found}/>
+    if state.answer is some(answer) {
+      <ReasonList answer={answer}/>
     } else {
       <h2>"Why it changed"</h2>
       <p class="empty">"The bill begins here, so there’s nothing earlier to compare with."</p>
@@ -28,14 +23,9 @@ pub view Reasons() {
   </section>
 }
 
-// One line for the summary, with the largest reason in the direction that the total moved.
+// One line for the summary.
 pub view MainReason() {
-  found = state.explanation else return
-  candidates = driver_reasons(found, state.books.bill) + standing_reasons(found)
-  main = candidates
-      .filter(it => it.change.cents * found.total() > 0)
-      .max_by(it => it.change.cents.abs())
-    else return
+  main = state.answer?.biggest else return
 
   <p class="main-reason">
     <span>
@@ -55,49 +45,44 @@ fn go_to_reasons() {
   Window.scroll_to("reasons")
 }
 
-view ReasonList(found: Explanation) {
-  live drivers = driver_reasons(found, state.books.bill)
-  live shown = min(most_drivers, @drivers.size)
-  live rows = in_order(@drivers[..@shown] + standing_reasons(found))
-  live folded = @drivers[@shown..]
-  live folded_cents = @folded.sum(row => row.change.cents)
-  live scale = scale_for((@rows + @folded).map(row => row.change.cents) + [@folded_cents])
-  live note = outage_note(found, state.books, state.filters)
+view ReasonList(answer: Answer) {
+  live folded_cents = answer.folded.sum(row => row.change.cents)
+  live scale = scale_for(answer.reasons.map(row => row.change.cents) + [@folded_cents])
 
   <header>
     <hgroup>
-      <h2>{heading(found.total())}</h2>
+      <h2>{answer.heading()}</h2>
       <p>
-        "{subject(state.filters)}, from {found.periods.earlier.label()} to {state.period.label()}. The reasons add up to the change."
+        "{subject(state.filters)}, from {answer.periods.earlier.label()} to {state.period.label()}. The reasons add up to the change."
       </p>
     </hgroup>
-    <button class="small" on.click={await copy_answer(found)}>
+    <button class="small" on.click={await copy_answer(answer)}>
       <Icon name={icons.clipboard_copy}/>"Copy this answer"
     </button>
   </header>
-  <WhoseDoing found={found}/>
-  if @note is some(note) {
+  <WhoseDoing sums={answer.subtotals}/>
+  if answer.outage_note is some(note) {
     <p class="note kind-unassigned"><i class="swatch"></i>" {note}"</p>
   }
-  if @rows.is_empty() { <p class="empty">"Nothing rose or fell."</p> }
+  if answer.listed.is_empty() { <p class="empty">"Nothing rose or fell."</p> }
   <ul class="reason-list">
-    for row in @rows { <ReasonRow reason={row} scale={@scale}/> }
-    if not @folded.is_empty() {
+    for row in answer.listed { <ReasonRow reason={row} scale={@scale}/> }
+    if not answer.folded.is_empty() {
       <Opener cents={@folded_cents} scale={@scale}>
         view about() {
           <b>"Everything else"</b>
-          <small>{@folded.size.with_noun("smaller change", "smaller changes")}</small>
+          <small>{answer.folded.size.with_noun("smaller change", "smaller changes")}</small>
         }
         <ul class="folded">
-          for row in @folded { <ReasonRow reason={row} scale={@scale}/> }
+          for row in answer.folded { <ReasonRow reason={row} scale={@scale}/> }
         </ul>
       </Opener>
     }
   </ul>
 }
 
-fn copy_answer(found: Explanation) {
-  outcome = await Copier.write(answer_text(found, state.books, state.filters, state.adoptions))
+fn copy_answer(answer: Answer) {
+  outcome = await Copier.write(answer.plain_text(state.books, state.filters, state.adoptions))
   if outcome is :copied {
     toasts.show("Copied the answer.", kind: :success)
   } else {
@@ -105,12 +90,10 @@ fn copy_answer(found: Explanation) {
   }
 }
 
-view WhoseDoing(found: Explanation) {
-  live sums = subtotals(found)
-
-  if @sums.is_empty() { return }
-  <dl class="stats answer">
-    for sum in @sums {
+view WhoseDoing(sums: [Subtotal]) {
+  if sums.is_empty() { return }
+  <dl class="stats subtotals">
+    for sum in sums {
       <div>
         <dt>{sum.label}</dt>
         <dd>

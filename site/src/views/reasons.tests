@@ -48,7 +48,7 @@ test "a team's lead is told why her bill grew" {
   expect tab.texts(css(".reasons small"))[0] == "$100.00 → $150.00 a day"
   expect tab.has_text(reason("Meter outages"), "Estimate")
   expect tab.count(css(".reason-list .estimate")) == 1
-  expect tab.texts(css(".answer div")) == [
+  expect tab.texts(css(".subtotals div")) == [
     "Own spending +$1,550.00",
     "Platform prices $0.00",
     "Meter outages −$161.00 Estimate",
@@ -61,7 +61,7 @@ test "a team's lead is told why her bill grew" {
 test "a week with no outage is explained with no estimate" {
   tab = open_tab("/?bill=round&payer=search&period=week-21")
   expect tab.texts(css(".reasons h2")) == ["Why it grew by $150.00"]
-  expect tab.texts(css(".answer dd")) == ["+$150.00", "$0.00", "$0.00", "$0.00"]
+  expect tab.texts(css(".subtotals dd")) == ["+$150.00", "$0.00", "$0.00", "$0.00"]
   expect listed_reasons(tab) == ["Search servers +$150.00", "Reserved GPUs $0.00"]
   expect tab.texts(css(".reasons small"))[0] == "$100.00 → $121.43 a day"
   expect tab.texts(css(".part")) == ["Drawn −$90.00", "Idle +$90.00"]
@@ -102,7 +102,7 @@ test "a charge with no owner is a reason of its own for the unassigned costs" {
 
 test "a bill can fall though the team's own spending rose" {
   tab = open_tab("/?payer=checkout")
-  sums = tab.texts(css(".answer dd"))
+  sums = tab.texts(css(".subtotals dd"))
   expect tab.texts(css(".reasons h2")) == ["Why it fell by $1,117.80"]
   expect are_near(sums, [1_319_30, -2_143_40, -1_792_64, 1_498_73])
   expect sums.sum(it => cents_in(it)) == -1_117_80
@@ -171,14 +171,14 @@ test "an outage and a longer month open to their charges, whose traces have the 
 test "the whole bill's reasons, and the unassigned costs', open to their charges" {
   tab = open_tab("/?bill=round")
   expect listed_reasons(tab) == ["Search servers +$1,550.00", "A longer month +$775.00"]
-  expect tab.count(css(".answer")) == 0
+  expect tab.count(css(".subtotals")) == 0
   expect tab.texts(css(".behind li")).is_empty()
   tab.click(reason("Search servers"))
   expect tab.texts(css(".behind li")) == ["Search servers +$1,550.00"]
 
   tab.click("Filter to Unassigned")
   expect listed_reasons(tab) == ["Unassigned at Monitoring +$420.00", "A longer month +$15.00"]
-  expect tab.count(css(".answer")) == 0
+  expect tab.count(css(".subtotals")) == 0
   tab.click(reason("Unassigned at Monitoring"))
   expect tab.texts(css(".behind li")) == ["Cluster nodes +$300.00", "Log storage +$120.00"]
 }
@@ -220,7 +220,7 @@ test "Meter outages is listed even when a larger reason is folded" {
   tab = open_tab("/?bill=12&payer=search&period=month-3")
   expect listed_reasons(tab).size == 8 + 3 and listed_reasons(tab).has("Meter outages +$65.04")
   expect tab.texts(css(".reasons strong")).sum(it => cents_in(it))
-    == tab.texts(css(".answer dd")).sum(it => cents_in(it))
+    == tab.texts(css(".subtotals dd")).sum(it => cents_in(it))
   tab.click(reason("Everything else"))
   expect tab.texts(css(".folded .amount")).any(it => cents_in(it).abs() > 65_04)
 }
@@ -237,7 +237,7 @@ test "a meter that comes back is the only reason, and the biggest" {
 
 test "an outage counts in either period, and at a platform that the team doesn't use" {
   tab = open_tab("/?payer=analytics&period=month-3")
-  expect are_near(tab.texts(css(".answer dd")), [998_83, 4_011_69, 1_033_50, 2_950_56])
+  expect are_near(tab.texts(css(".subtotals dd")), [998_83, 4_011_69, 1_033_50, 2_950_56])
   tab.click("Week of May 18")
   expect tab.texts(css(".main-reason b")) == ["Meter outages"]
   expect are_near(tab.texts(css(".main-reason .amount")), [721_30])
@@ -442,6 +442,6 @@ test "the answer fits a phone, with its reasons open" {
   tab.click(reason("Inherited from Kubernetes"))
   tab.click(reason("Everything else"))
   expect not tab.overflows_horizontally(
-    css("html, .reasons, .answer dd, .reasons strong, .paid, .part, .behind")
+    css("html, .reasons, .subtotals dd, .reasons strong, .paid, .part, .behind")
   )
 }
