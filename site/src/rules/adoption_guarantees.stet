@@ -3,8 +3,7 @@ import ./adoption { Adoptions, allowed, stops_unmetered, with_adoptions }
 import ./bill { Bill }
 import ./calendar { Period }
 import ./company { Team }
-import ./filter { Filter }
-import ./ledger { Entry, Ledger, cents_where, matching_cents }
+import ./ledger { Entry, Ledger, cents_among, cents_where, only }
 
 pub proof fn adopting_keeps_the_total(original: Bill, adoptions: Adoptions, period: Period) {
   claim with_adoptions(original, adoptions).total(period) == original.total(period)
@@ -28,8 +27,8 @@ pub proof fn a_team_gains_just_what_it_adopts(
   claim if Ledger(original) returns before {
     if allowed(before, wanted) returns adoptions {
       if Ledger(with_adoptions(original, adoptions)) returns after {
-        cents_where(after.entries, period, only(team))
-          == cents_where(before.entries, period, only(team))
+        cents_where(after.entries, period, only(:team(team)))
+          == cents_where(before.entries, period, only(:team(team)))
             + adopted_cents(before.entries, adoptions, team, period)
       }
     }
@@ -79,8 +78,6 @@ spec fn adopted_cents(entries: [Entry], adoptions: Adoptions, team: Team, period
   })
 }
 
-spec fn only(team: Team) -> Filter { Filter.only(:payer(:team(team))) }
-
 proof fn gains_add_up(
   before: [Entry],
   after: [Entry],
@@ -95,13 +92,14 @@ proof fn gains_add_up(
     }
   }
 
-  claim cents_where(after, period, only(team))
-    == cents_where(before, period, only(team)) + adopted_cents(before, adoptions, team, period)
+  claim cents_where(after, period, only(:team(team)))
+    == cents_where(before, period, only(:team(team)))
+      + adopted_cents(before, adoptions, team, period)
 
   if before.size > 0 {
     if adoptions.get(before[0].charge.origin.item) is some(adopter) {
-      prove matching_cents(before[0].shares, only(team)) == 0
-      prove matching_cents(after[0].shares, only(team))
+      prove cents_among(before[0].shares, it => it.route.team() == team) == 0
+      prove cents_among(after[0].shares, it => it.route.team() == team)
         == if adopter == team { before[0].charge.cents } else { 0 }
     }
 

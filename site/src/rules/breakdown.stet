@@ -5,6 +5,11 @@ pub data Breakdown { direct: Int = 0, inherited: Int = 0, unused: Int = 0, unass
 
 pub fn Breakdown.total(self) -> Int { @direct + @inherited + @unused + @unassigned }
 
+// `total` panics if it overflows, so a claim that adds up a list of breakdowns uses this instead.
+pub spec fn cents_of_all_kinds(amount: Breakdown) -> Int {
+  amount.direct + amount.inherited + amount.unused + amount.unassigned
+}
+
 pub fn Breakdown.part(self, kind: Kind) -> Int {
   claim result == [@direct, @inherited, @unused, @unassigned][Int(kind)]
 

@@ -5,7 +5,7 @@ import ./company { Team }
 import ./comparison { Change, Cost, Pair, Periods, stretched }
 import ./driver { Cause, Driver, Line, divides_by_use, is_change_of_rate }
 import ./filter { Filter }
-import ./ledger { Ledger, cents_such_that, cents_where }
+import ./ledger { Ledger, cents_in_period, cents_where }
 import ./money { is_in_proportion }
 import ./share { Share }
 
@@ -112,7 +112,7 @@ spec fn beyond_calendar(books: Ledger, periods: Periods, filters: Filter) -> Int
 
 spec fn really_paid(books: Ledger, period: Period, filters: Filter, cause: Cause) -> Int {
   own_plans = plans_of_team(books, filters)
-  cents_such_that(
+  cents_in_period(
     books.entries,
     period,
     it => filters.matches(it) and cause_of(it, filters, own_plans) == cause,

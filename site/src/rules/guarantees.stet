@@ -1,5 +1,6 @@
 // The specification's rules, for any bill at all.
 import ./bill { Meters }
+import ./breakdown { cents_of_all_kinds }
 import ./calendar { Day, Period, months, weeks }
 import ./company { Platform, Team }
 import ./fairness {
@@ -7,7 +8,7 @@ import ./fairness {
   reaches, serves, units_used, units_used_by_teams,
 }
 import ./filter { Filter, Payer }
-import ./ledger { Entry, Ledger, FacetTotal, cents_where, matching_cents, matching_cents_of_kind }
+import ./ledger { Entry, Ledger, FacetTotal, cents_among, cents_in_period, cents_where, only }
 
 part proofs/guarantees
 
@@ -24,17 +25,20 @@ pub proof fn teams_and_unassigned_equal_the_bill(books: Ledger, period: Period) 
 pub proof fn the_whole_bill_is_listed(books: Ledger, period: Period) {
   spec rows = books.facet_totals(period, Filter {}, :payer)
   claim books.breakdown(period, Filter {}).total() == books.bill.total(period)
-  claim rows.sum(row_cents) == books.bill.total(period)
+  claim rows.sum(it => cents_of_all_kinds(it.amount)) == books.bill.total(period)
 
   no_filter_keeps_every_cent(books.entries, period)
   prove every payer: Payer { identical(Filter {}.choosing(:payer(payer)), only(payer)) }
   prove rows.size == Team.all.size + 1
   prove every team: Team {
-    row_cents(rows[Int(team)]) == cents_where(books.entries, period, only(:team(team)))
+    cents_of_all_kinds(rows[Int(team)].amount)
+      == cents_where(books.entries, period, only(:team(team)))
   }
 
-  prove row_cents(rows[Team.all.size]) == cents_where(books.entries, period, only(:nobody))
+  prove cents_of_all_kinds(rows[Team.all.size].amount)
+    == cents_where(books.entries, period, only(:nobody))
   payers_rows_have_every_cent(rows, books.entries, period)
+  prove books.bill.total(period) == cents_where(books.entries, period, Filter {})
 }
 
 // Both sides of the balance would agree on a calendar that dropped a day, or counted one twice.
@@ -127,7 +131,7 @@ pub proof fn a_team_pays_for_what_it_used(books: Ledger, at: Int, platform: Plat
   require entry.charge.owner == :platform(platform), entry.charge.coverage is none
   require every user: Platform { not serves(meters, platform, user) }
 
-  spec paid = matching_cents(entry.shares, only(:team(team)))
+  spec paid = cents_among(entry.shares, it => it.route.team() == team)
   spec used = units_used(meters, platform, :team(team))
   claim is_near(paid, entry.charge.cents, used, units_used_by_teams(meters, platform), 1)
 
@@ -155,7 +159,7 @@ pub proof fn an_unmetered_users_part_stays_unassigned(
   require entry.charge.owner == :platform(platform), entry.charge.coverage is none
   require recorded_nothing(meters, unmetered)
 
-  spec unassigned = matching_cents(entry.shares, only(:nobody))
+  spec unassigned = cents_among(entry.shares, it => it.route.team() is none)
   spec used = units_used(meters, platform, :platform(unmetered))
   spec total = all_units(meters, platform)
   claim (unassigned + 2 + entry.charge.cents / 2_000_000_00) * total >= entry.charge.cents * used
@@ -180,7 +184,8 @@ pub proof fn an_unmetered_users_part_stays_unassigned(
 // Nobody else pays any of it, and none of it is unassigned.
 pub proof fn a_tagged_charge_goes_to_its_team(entry: Entry, team: Team) {
   require entry.charge.owner == :team(team), entry.charge.coverage is none
-  claim matching_cents_of_kind(entry.shares, only(:team(team)), :direct) == entry.charge.cents
+  claim cents_among(entry.shares, it => it.route.team() == team and it.kind() == :direct)
+    == entry.charge.cents
   claim every share in entry.shares { share.route.team() == team }
 }
 
@@ -198,9 +203,3 @@ spec fn all_units(meters: Meters, platform: Platform) -> Int {
   readings = meters.get(platform) else return 0
   readings.sum(reading => reading.units)
 }
-
-spec fn row_cents(row: FacetTotal) -> Int {
-  row.amount.direct + row.amount.inherited + row.amount.unused + row.amount.unassigned
-}
-
-spec fn only(payer: Payer) -> Filter { Filter.only(:payer(payer)) }

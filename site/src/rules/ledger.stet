@@ -64,44 +64,32 @@ pub spec fn is_allocated(entry: Entry, meters: Meters) -> Bool {
   identical(entry.shares, allocate(entry.charge, Exchange(meters)))
 }
 
-// The plain meaning of a total, which the claims are stated in.
+// The cents of the shares that count. The ledger's totals are all claimed in terms of this.
+pub spec fn cents_among(shares: [Share], counts: fn(Share) -> Bool) -> Int {
+  shares.sum(share => if counts(share) { share.cents } else { 0 })
+}
+
+pub spec fn cents_in_period(entries: [Entry], period: Period, counts: fn(Share) -> Bool) -> Int {
+  entries.sum(entry => if period.has(entry.charge.origin.day) {
+    cents_among(entry.shares, counts)
+  } else {
+    0
+  })
+}
+
+// A filter's total has a name, since the prover sees that two filters are equal far more easily
+// than that two closures are.
 pub spec fn cents_where(entries: [Entry], period: Period, filter: Filter) -> Int {
-  entries.sum(entry => if period.has(entry.charge.origin.day) {
-    matching_cents(entry.shares, filter)
-  } else {
-    0
-  })
+  cents_in_period(entries, period, it => filter.matches(it))
 }
 
-pub spec fn matching_cents(shares: [Share], filter: Filter) -> Int {
-  shares.sum(share => if filter.matches(share) { share.cents } else { 0 })
-}
-
-pub spec fn cents_such_that(entries: [Entry], period: Period, counts: fn(Share) -> Bool) -> Int {
-  entries.sum(entry => if period.has(entry.charge.origin.day) {
-    entry.shares.sum(share => if counts(share) { share.cents } else { 0 })
-  } else {
-    0
-  })
-}
-
-// The part of a total that's of one kind.
-pub spec fn cents_of_kind(entries: [Entry], period: Period, filter: Filter, kind: Kind) -> Int {
-  entries.sum(entry => if period.has(entry.charge.origin.day) {
-    matching_cents_of_kind(entry.shares, filter, kind)
-  } else {
-    0
-  })
-}
-
-pub spec fn matching_cents_of_kind(shares: [Share], filter: Filter, kind: Kind) -> Int {
-  shares.sum(share => if filter.matches(share) and share.kind() == kind { share.cents } else { 0 })
-}
+pub spec fn only(payer: Payer) -> Filter { Filter.only(:payer(payer)) }
 
 pub fn Ledger.breakdown(self, period: Period, filter: Filter) -> Breakdown {
   claim result.total() == cents_where(@entries, period, filter)
   claim every kind: Kind {
-    result.part(kind) == cents_of_kind(@entries, period, filter, kind)
+    result.part(kind)
+      == cents_in_period(@entries, period, it => filter.matches(it) and it.kind() == kind)
   }
 
   var found = Breakdown {}
@@ -113,9 +101,11 @@ pub fn Ledger.breakdown(self, period: Period, filter: Filter) -> Breakdown {
 }
 
 pub fn Entry.add_to(self, edit found: Breakdown, filter: Filter) {
-  claim found.total() == old found.total() + matching_cents(@shares, filter)
+  claim found.total() == old found.total() + cents_among(@shares, it => filter.matches(it))
   claim every kind: Kind {
-    found.part(kind) == (old found).part(kind) + matching_cents_of_kind(@shares, filter, kind)
+    found.part(kind)
+      == (old found).part(kind)
+        + cents_among(@shares, it => filter.matches(it) and it.kind() == kind)
   }
 
   for share in @shares {
@@ -133,40 +123,46 @@ pub fn Ledger.totals_by<K: Key + Owned + Copy>(
   claim result.values().sum() == cents_where(@entries, period, filter)
   claim every group: K {
     (result.get(group) else 0)
-      == cents_such_that(@entries, period, it => filter.matches(it) and group_of(it) == group)
+      == cents_in_period(@entries, period, it => filter.matches(it) and group_of(it) == group)
   }
 
   var totals = Map<K, Int>()
-  for done, entry in @entries {
-    invariant totals.values().sum() == cents_where(@entries[..done], period, filter)
-    invariant every group: K {
-      (totals.get(group) else 0) == cents_such_that(
-        @entries[..done],
-        period,
-        it => filter.matches(it) and group_of(it) == group,
-      )
-    }
-
-    if not period.has(entry.charge.origin.day) { continue }
-    spec so_far = totals.values().sum()
-    spec before = totals
-    for at, share in entry.shares {
-      invariant totals.values().sum() == so_far + matching_cents(entry.shares[..at], filter)
-      invariant every group: K {
-        (totals.get(group) else 0)
-          == (before.get(group) else 0)
-            + entry.shares[..at].sum(it => if filter.matches(it) and group_of(it) == group {
-              it.cents
-            } else {
-              0
-            })
-      }
-
-      if filter.matches(share) { totals.get_or_insert(group_of(share), 0) += share.cents }
-    }
+  for entry in @entries {
+    if period.has(entry.charge.origin.day) { entry.add_to_groups(edit totals, filter, group_of) }
   }
 
   totals
+}
+
+fn Entry.add_to_groups<K: Key + Owned + Copy>(
+  self,
+  edit totals: Map<K, Int>,
+  filter: Filter,
+  group_of: fn(Share) -> K,
+) {
+  claim grows_by(old totals, totals, @shares, filter, group_of)
+
+  spec before = totals
+  for at, share in @shares {
+    invariant grows_by(before, totals, @shares[..at], filter, group_of)
+
+    if filter.matches(share) { totals.get_or_insert(group_of(share), 0) += share.cents }
+  }
+}
+
+// Each matching share is added to its own group, and nothing else is.
+spec fn grows_by<K: Key + Owned + Copy>(
+  before: Map<K, Int>,
+  after: Map<K, Int>,
+  shares: [Share],
+  filter: Filter,
+  group_of: fn(Share) -> K,
+) -> Bool {
+  after.values().sum() == before.values().sum() + cents_among(shares, it => filter.matches(it))
+    and every group: K {
+      added = cents_among(shares, it => filter.matches(it) and group_of(it) == group)
+      (after.get(group) else 0) == (before.get(group) else 0) + added
+    }
 }
 
 // Choosing unused prepaid asks for idle cost, so it rules none out.
@@ -178,10 +174,30 @@ spec fn is_unassigned_idle(share: Share, filter: Filter) -> Bool {
 
 // Idle hours that no team pays for are of the kind `unassigned`, and not `unused`.
 pub fn Ledger.unassigned_idle(self, period: Period, filter: Filter) -> Int {
-  claim result == cents_such_that(@entries, period, it => is_unassigned_idle(it, filter))
+  claim result == cents_in_period(@entries, period, it => is_unassigned_idle(it, filter))
 
   others = Filter { facets: filter.facets.filter(facet => facet != :kind(:unused)) }
+  proof same_shares_count(
+    @entries,
+    period,
+    it => others.matches(it) and it.is_unused and it.kind() == :unassigned,
+    it => is_unassigned_idle(it, filter),
+  )
+
   @totals_by(period, others, it => it.is_unused and it.kind() == :unassigned).get(true) else 0
+}
+
+// Two wordings of which shares count give the same total.
+proof fn same_shares_count(
+  entries: [Entry],
+  period: Period,
+  one: fn(Share) -> Bool,
+  other: fn(Share) -> Bool,
+) {
+  require every share: Share { one(share) == other(share) }
+  claim cents_in_period(entries, period, one) == cents_in_period(entries, period, other)
+
+  if entries.size > 0 { same_shares_count(entries[1..], period, one, other) }
 }
 
 pub data FacetTotal { key facet: Facet, amount: Breakdown }

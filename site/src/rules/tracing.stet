@@ -1,10 +1,10 @@
 // Goes back from shares to the charges that they came from.
 import csv
 import ./bill { Charge }
-import ./breakdown { Breakdown }
+import ./breakdown { Breakdown, cents_of_all_kinds }
 import ./calendar { Period, date_of }
 import ./filter { Dimension, Filter }
-import ./ledger { Entry, Ledger, cents_where, matching_cents }
+import ./ledger { Entry, Ledger, cents_among, cents_where }
 import ./share { Route, Share }
 
 type Usd = Decimal(2)
@@ -12,10 +12,6 @@ type Usd = Decimal(2)
 // One item's charges over a period, and the part of them that matches a filter. `first` is the
 // earliest, which has the item's name, service and owner.
 pub data LineItem { first: Charge, billed: Int = 0, part: Breakdown = Breakdown {} }
-
-spec fn listed_cents(item: LineItem) -> Int {
-  item.part.direct + item.part.inherited + item.part.unused + item.part.unassigned
-}
 
 spec fn billed_for(entries: [Entry], period: Period, item: Str) -> Int {
   entries.sum(entry => {
@@ -25,16 +21,16 @@ spec fn billed_for(entries: [Entry], period: Period, item: Str) -> Int {
 }
 
 pub fn line_items(books: Ledger, period: Period, filters: Filter) -> List<LineItem> {
-  claim result.sum(listed_cents) == cents_where(books.entries, period, filters)
+  claim result.sum(it => cents_of_all_kinds(it.part)) == cents_where(books.entries, period, filters)
   claim every line in result {
     line.billed == billed_for(books.entries, period, line.first.origin.item)
   }
 
   var items = Map<Text, LineItem>()
   for done, entry in books.entries {
-    invariant items.values().sum(listed_cents)
+    invariant items.values().sum(it => cents_of_all_kinds(it.part))
       == cents_where(books.entries[..done], period, filters)
-    invariant every _, item in items { listed_cents(item) >= 0 }
+    invariant every _, item in items { cents_of_all_kinds(item.part) >= 0 }
     invariant every name, item in items { item.first.origin.item == name }
     invariant every name: Text {
       (items.get(name)?.billed else 0) == billed_for(books.entries[..done], period, name)
@@ -63,20 +59,21 @@ spec fn traced_cents(by_route: Map<(Route, Bool), Share>) -> Int {
 
 pub fn trace_entries(entries: [Entry], filters: Filter) -> Trace {
   claim result.shares.sum(part => part.cents)
-    == entries.sum(entry => matching_cents(entry.shares, filters))
+    == entries.sum(entry => cents_among(entry.shares, share => filters.matches(share)))
   claim result.shares.sum(part => part.cents) + result.elsewhere == result.billed
   claim result.billed == entries.sum(entry => entry.charge.cents)
 
   var by_route = Map<(Route, Bool), Share>(), elsewhere = 0
   for done, entry in entries {
     invariant traced_cents(by_route)
-      == entries[..done].sum(it => matching_cents(it.shares, filters))
+      == entries[..done].sum(it => cents_among(it.shares, share => filters.matches(share)))
     invariant traced_cents(by_route) + elsewhere == entries[..done].sum(it => it.charge.cents)
 
     spec traced = traced_cents(by_route)
     spec counted = traced + elsewhere
     for at, part in entry.shares {
-      invariant traced_cents(by_route) == traced + matching_cents(entry.shares[..at], filters)
+      invariant traced_cents(by_route)
+        == traced + cents_among(entry.shares[..at], share => filters.matches(share))
       invariant traced_cents(by_route) + elsewhere
         == counted + entry.shares[..at].sum(it => it.cents)
 

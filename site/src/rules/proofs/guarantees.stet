@@ -5,55 +5,51 @@ import ../bill { Reading }
 import ../exchange { Exchange }
 import ../share { Share }
 
+// This is worded as `Bill.total` is, so that the prover can match the two.
+spec fn cents_billed(entries: [Entry], period: Period) -> Int {
+  entries
+    .map(entry => entry.charge)
+    .sum(charge => if period.has(charge.origin.day) { charge.cents } else { 0 })
+}
+
 proof fn each_share_has_one_payer(shares: [Share]) {
-  claim Team.all.sum(team => matching_cents(shares, only(:team(team))))
-      + matching_cents(shares, only(:nobody))
+  claim Team.all.sum(team => cents_among(shares, it => it.route.team() == team))
+      + cents_among(shares, it => it.route.team() is none)
     == shares.sum(share => share.cents)
 
-  // Going from filters to routes first keeps the search short.
-  prove every team: Team {
-    matching_cents(shares, only(:team(team))) == cents_paid_by(shares, team)
+  if shares.size > 0 { each_share_has_one_payer(shares[1..]) }
+}
+
+proof fn routes_have_every_cent(entries: [Entry], period: Period) {
+  claim Team.all.sum(team => cents_in_period(entries, period, it => it.route.team() == team))
+      + cents_in_period(entries, period, it => it.route.team() is none)
+    == cents_billed(entries, period)
+
+  if entries.size > 0 {
+    each_share_has_one_payer(entries[0].shares)
+    routes_have_every_cent(entries[1..], period)
   }
-
-  prove matching_cents(shares, only(:nobody)) == cents_paid_by(shares, none)
-
-  each_route_has_one_payer(shares)
-}
-
-spec fn cents_paid_by(shares: [Share], payer: Team?) -> Int {
-  shares.sum(share => if share.route.team() == payer { share.cents } else { 0 })
-}
-
-proof fn each_route_has_one_payer(shares: [Share]) {
-  claim Team.all.sum(team => cents_paid_by(shares, team)) + cents_paid_by(shares, none)
-    == shares.sum(share => share.cents)
-
-  if shares.size > 0 { each_route_has_one_payer(shares[1..]) }
 }
 
 proof fn each_entry_is_paid_in_full(entries: [Entry], period: Period) {
   claim Team.all.sum(team => cents_where(entries, period, only(:team(team))))
       + cents_where(entries, period, only(:nobody))
-    == entries
-      .map(entry => entry.charge)
-      .sum(charge => if period.has(charge.origin.day) { charge.cents } else { 0 })
+    == cents_billed(entries, period)
 
-  if entries.size > 0 {
-    each_share_has_one_payer(entries[0].shares)
-    each_entry_is_paid_in_full(entries[1..], period)
-
-    // Without these two steps, the search is long and can fail.
-    prove every team: Team { splits_at_first(entries, period, only(:team(team))) }
-
-    first_entry_and_the_rest(entries, period, only(:nobody))
+  // Going from filters to routes first keeps the search short.
+  prove every team: Team {
+    cents_where(entries, period, only(:team(team)))
+      == cents_in_period(entries, period, it => it.route.team() == team)
   }
+
+  prove cents_where(entries, period, only(:nobody))
+    == cents_in_period(entries, period, it => it.route.team() is none)
+
+  routes_have_every_cent(entries, period)
 }
 
 proof fn no_filter_keeps_every_cent(entries: [Entry], period: Period) {
-  claim cents_where(entries, period, Filter {})
-    == entries
-      .map(entry => entry.charge)
-      .sum(charge => if period.has(charge.origin.day) { charge.cents } else { 0 })
+  claim cents_where(entries, period, Filter {}) == cents_billed(entries, period)
 
   if entries.size > 0 { no_filter_keeps_every_cent(entries[1..], period) }
 }
@@ -61,11 +57,12 @@ proof fn no_filter_keeps_every_cent(entries: [Entry], period: Period) {
 proof fn payers_rows_have_every_cent(rows: [FacetTotal], entries: [Entry], period: Period) {
   require rows.size == Team.all.size + 1
   require every team: Team {
-    row_cents(rows[Int(team)]) == cents_where(entries, period, only(:team(team)))
+    cents_of_all_kinds(rows[Int(team)].amount) == cents_where(entries, period, only(:team(team)))
   }
 
-  require row_cents(rows[Team.all.size]) == cents_where(entries, period, only(:nobody))
-  claim rows.sum(row_cents) == cents_where(entries, period, Filter {})
+  require cents_of_all_kinds(rows[Team.all.size].amount)
+    == cents_where(entries, period, only(:nobody))
+  claim rows.sum(it => cents_of_all_kinds(it.amount)) == cents_where(entries, period, Filter {})
 
   teams_and_one_more_row(rows)
   each_entry_is_paid_in_full(entries, period)
@@ -74,22 +71,14 @@ proof fn payers_rows_have_every_cent(rows: [FacetTotal], entries: [Entry], perio
 
 proof fn teams_and_one_more_row(rows: [FacetTotal]) {
   require rows.size == Team.all.size + 1
-  claim rows.sum(row_cents)
-    == Team.all.sum(team => row_cents(rows[Int(team)])) + row_cents(rows[Team.all.size])
+  claim rows.sum(it => cents_of_all_kinds(it.amount))
+    == Team.all.sum(team => cents_of_all_kinds(rows[Int(team)].amount))
+      + cents_of_all_kinds(rows[Team.all.size].amount)
 
   prove every at in 0..rows.size {
-    rows[..at + 1].sum(row_cents) == rows[..at].sum(row_cents) + row_cents(rows[at])
+    rows[..at + 1].sum(it => cents_of_all_kinds(it.amount))
+      == rows[..at].sum(it => cents_of_all_kinds(it.amount)) + cents_of_all_kinds(rows[at].amount)
   }
-}
-
-spec fn splits_at_first(entries: [Entry], period: Period, filter: Filter) -> Bool {
-  first = entries.first() else return true
-  own = if period.has(first.charge.origin.day) { matching_cents(first.shares, filter) } else { 0 }
-  cents_where(entries, period, filter) == own + cents_where(entries[1..], period, filter)
-}
-
-proof fn first_entry_and_the_rest(entries: [Entry], period: Period, filter: Filter) {
-  claim splits_at_first(entries, period, filter)
 }
 
 proof fn unmetered_user_has_its_weight(
