@@ -9,6 +9,8 @@ import ./ledger { Ledger, cents_in_period, cents_where }
 import ./money { is_in_proportion }
 import ./share { Share }
 
+part proofs/change
+
 // `calendar` is what the extra or missing days cost, at the earlier period's daily rates. If the
 // drivers compare an estimate, then `outages` is the rest of the real change.
 pub data Explanation {
@@ -46,7 +48,7 @@ pub fn explain(books: Ledger, periods: Periods, filters: Filter) -> Explanation 
   Explanation {
     periods,
     calendar: periods.extra_days(lines.map(line => line.cost)),
-    drivers: find_drivers(lines, periods, books.bill, none),
+    drivers: find_drivers(lines, lines, periods, books.bill, none),
   }
 }
 
@@ -74,21 +76,13 @@ pub fn explain_to_team(
     and rest.cents
       == beyond_calendar(books, periods, filters) - beyond_calendar(estimate, periods, filters)
 
-  real = list_lines(books, periods, filters).map(line => line.cost)
-  estimated = list_lines(estimate, periods, filters)
-  (paid_before, paid_now) =
-    (paid_by_cause(books, periods.earlier, filters), paid_by_cause(books, periods.later, filters))
-  drivers = find_drivers(estimated, periods, estimate.bill, filters.team())
-    .map(it => it.beside(Pair {
-      before: paid_before.get(it.cause) else 0,
-      now: paid_now.get(it.cause) else 0,
-    }))
-
+  (real, estimated) = (list_lines(books, periods, filters), list_lines(estimate, periods, filters))
+  real_costs = real.map(line => line.cost)
   Explanation {
     periods,
-    calendar: periods.extra_days(real),
-    drivers,
-    outages: periods.beyond_estimate(real, estimated.map(line => line.cost)),
+    calendar: periods.extra_days(real_costs),
+    drivers: find_drivers(estimated, real, periods, estimate.bill, filters.team()),
+    outages: periods.beyond_estimate(real_costs, estimated.map(line => line.cost)),
   }
 }
 
@@ -119,15 +113,6 @@ spec fn really_paid(books: Ledger, period: Period, filters: Filter, cause: Cause
   )
 }
 
-fn paid_by_cause(books: Ledger, period: Period, filters: Filter) -> Map<Cause, Int> {
-  claim every cause: Cause {
-    (result.get(cause) else 0) == really_paid(books, period, filters, cause)
-  }
-
-  own_plans = plans_of_team(books, filters)
-  books.totals_by(period, filters, it => cause_of(it, filters, own_plans))
-}
-
 fn plans_of_team(books: Ledger, filters: Filter) -> Set<Text> {
   filters.team().map(team => books.bill.plans_bought_by(:team(team))) else Set()
 }
@@ -137,28 +122,83 @@ fn list_lines(books: Ledger, periods: Periods, filters: Filter) -> List<Line> {
   claim result.sum(it => it.cost.cents.before)
     == cents_where(books.entries, periods.earlier, filters)
   claim result.sum(it => it.cost.cents.now) == cents_where(books.entries, periods.later, filters)
+  claim every cause: Cause {
+    before_for(result, cause) == really_paid(books, periods.earlier, filters, cause)
+      and now_for(result, cause) == really_paid(books, periods.later, filters, cause)
+  }
+
+  before = line_totals(books, periods.earlier, filters)
+  now = line_totals(books, periods.later, filters)
+  before.map((key, cents) => key.line(Pair { before: cents }))
+    + now.map((key, cents) => key.line(Pair { now: cents }))
+}
+
+// The shares that have the same key are added up in one line.
+data LineKey { cause: Cause, item: Text, is_unused: Bool }
+
+fn LineKey.of(part: Share, filters: Filter, own_plans: Set<Text>) -> LineKey {
+  cause = cause_of(part, filters, own_plans)
+  LineKey { cause, item: part.origin.item, is_unused: part.is_unused }
+}
+
+fn LineKey.line(self, cents: Pair) -> Line {
+  Line { cause: @cause, is_unused: @is_unused, cost: Cost { item: @item, cents } }
+}
+
+fn line_totals(books: Ledger, period: Period, filters: Filter) -> Map<LineKey, Int> {
+  claim result.values().sum() == cents_where(books.entries, period, filters)
+  claim every cause: Cause {
+    total_for(SpecMap.of(result), cause) == really_paid(books, period, filters, cause)
+  }
 
   own_plans = plans_of_team(books, filters)
-  before = books.totals_by(periods.earlier, filters, it => blank_line(it, filters, own_plans))
-  now = books.totals_by(periods.later, filters, it => blank_line(it, filters, own_plans))
-  before.map((line, cents) => Line {
-    ..line,
-    cost: Cost { item: line.cost.item, cents: Pair { before: cents } },
-  })
-    + now.map((line, cents) => Line {
-      ..line,
-      cost: Cost { item: line.cost.item, cents: Pair { now: cents } },
-    })
+  totals = books.totals_by(period, filters, it => LineKey.of(it, filters, own_plans))
+  prove every cause: Cause {
+    total_for(SpecMap.of(totals), cause) == really_paid(books, period, filters, cause)
+  } by {
+    a_causes_lines_have_its_shares(
+      SpecMap.of(totals),
+      [],
+      books.entries,
+      period,
+      filters,
+      own_plans,
+      cause,
+    )
+  }
+
+  totals
 }
 
-// The line that a share belongs in, with no amount yet.
-fn blank_line(part: Share, filters: Filter, own_plans: Set<Text>) -> Line {
-  cause = cause_of(part, filters, own_plans)
-  Line { cause, is_unused: part.is_unused, cost: Cost { item: part.origin.item } }
+fn cents_for(lines: [Line], cause: Cause) -> Pair {
+  Pair {
+    before: lines.sum(it => if it.cause == cause { it.cost.cents.before } else { 0 }),
+    now: lines.sum(it => if it.cause == cause { it.cost.cents.now } else { 0 }),
+  }
 }
 
-// The drivers come heaviest first.
-fn find_drivers(lines: [Line], periods: Periods, metered: Bill, team: Team?) -> List<Driver> {
+// The claims use these, since they can't assume that `cents_for` doesn't overflow.
+spec fn before_for(lines: [Line], cause: Cause) -> Int {
+  lines.sum(it => if it.cause == cause { it.cost.cents.before } else { 0 })
+}
+
+spec fn now_for(lines: [Line], cause: Cause) -> Int {
+  lines.sum(it => if it.cause == cause { it.cost.cents.now } else { 0 })
+}
+
+// The drivers compare `lines`, and `real` has what was paid. They come heaviest first.
+fn find_drivers(
+  lines: [Line],
+  real: [Line],
+  periods: Periods,
+  metered: Bill,
+  team: Team?,
+) -> List<Driver> {
+  claim every driver in result {
+    driver.paid.before == before_for(real, driver.cause)
+      and driver.paid.now == now_for(real, driver.cause)
+  }
+
   claim result.sum(it => it.change.cents)
     == lines.sum(it => it.cost.cents.now)
       - stretched(periods, lines.sum(it => it.cost.cents.before))
@@ -173,7 +213,8 @@ fn find_drivers(lines: [Line], periods: Periods, metered: Bill, team: Team?) -> 
     invariant drivers.sum(it => it.change.cents)
       == cost_now(groups[..at]) - stretched(periods, carried)
 
-    driver = Driver(group.cause, group.lines, carried, periods, metered, team)
+    paid = cents_for(real, group.cause)
+    driver = Driver(group.cause, group.lines, paid, carried, periods, metered, team)
     carried += driver.compared.before
     if driver.weight() != 0 { drivers.push(driver) }
   }

@@ -76,11 +76,13 @@ spec fn is_own_use(
 pub fn Driver.new(
   cause: Cause,
   lines: [Line],
+  paid: Pair,
   carried: Int,
   periods: Periods,
   metered: Bill,
   team: Team?,
 ) -> Driver {
+  claim result.cause == cause and result.paid == paid
   claim result.compared.before == lines.sum(it => it.cost.cents.before)
     and result.compared.now == lines.sum(it => it.cost.cents.now)
   claim result.compared.now - result.change.cents
@@ -101,11 +103,8 @@ pub fn Driver.new(
     else => :whole
   }
 
-  Driver { cause, compared, paid: compared, change, parts }
+  Driver { cause, compared, paid, change, parts }
 }
-
-// This is for a driver whose lines came from an estimate.
-pub fn Driver.beside(take self, paid: Pair) -> Driver { Driver { ..self, paid } }
 
 pub fn Driver.is_estimate(self) -> Bool { @paid != @compared }
 
