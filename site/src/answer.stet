@@ -4,9 +4,10 @@ import ./rules/bill { Bill }
 import ./rules/calendar { Period }
 import ./rules/change { Explanation }
 import ./rules/comparison { Change, Pair, Periods }
-import ./rules/driver { Cause, Driver }
+import ./rules/driver { Driver }
 import ./rules/filter { Filter }
 import ./rules/ledger { Ledger }
+import ./rules/lines { Cause }
 import ./rules/outages { Outage, outages_behind }
 import ./rules/share { Kind }
 import ./rules/subtotals { Subtotals }

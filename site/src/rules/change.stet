@@ -1,15 +1,12 @@
 // Explains the difference between two periods, as reasons that add up to it exactly.
 import ./bill { Bill }
-import ./calendar { Period }
 import ./company { Team }
-import ./comparison { Change, Cost, Pair, Periods, stretched }
-import ./driver { Cause, Driver, Line, divides_by_use, is_change_of_rate }
+import ./comparison { Change, Periods, stretched }
+import ./driver { Driver, divides_by_use, is_change_of_rate }
 import ./filter { Filter }
-import ./ledger { Ledger, cents_in_period, cents_where }
+import ./ledger { Ledger, cents_where }
+import ./lines { Cause, Line, before_for, cents_for, list_lines, now_for, really_paid }
 import ./money { is_in_proportion }
-import ./share { Share }
-
-part proofs/change
 
 // `calendar` is what the extra or missing days cost, at the earlier period's daily rates. If the
 // drivers compare an estimate, then `outages` is the rest of the real change.
@@ -18,22 +15,6 @@ pub data Explanation {
   calendar: Change,
   drivers: List<Driver>,
   outages: Change? = none,
-}
-
-fn cause_of(part: Share, filters: Filter, own_plans: Set<Text>) -> Cause {
-  item = part.origin.item
-
-  // A cost that moves between kinds or teams doesn't change the company's bill, so it's no reason.
-  if filters.choice(:payer) is none { return :charge(item) }
-
-  match part.route {
-    :untagged => :no_owner(item)
-    :shared(_, last, none) => :unassigned_at(last)
-    :direct(_) if own_plans.has(item) => :own_plan(item)
-    _ if part.is_unused => :left_idle(item)
-    :direct(_) => :direct(item)
-    :shared(_, last, some(_)) => :inherited(last)
-  }
 }
 
 pub fn Explanation.total(self) -> Int {
@@ -102,88 +83,6 @@ spec fn accounts_for(found: Explanation, books: Ledger, periods: Periods, filter
 spec fn beyond_calendar(books: Ledger, periods: Periods, filters: Filter) -> Int {
   cents_where(books.entries, periods.later, filters)
     - stretched(periods, cents_where(books.entries, periods.earlier, filters))
-}
-
-spec fn really_paid(books: Ledger, period: Period, filters: Filter, cause: Cause) -> Int {
-  own_plans = plans_of_team(books, filters)
-  cents_in_period(
-    books.entries,
-    period,
-    it => filters.matches(it) and cause_of(it, filters, own_plans) == cause,
-  )
-}
-
-fn plans_of_team(books: Ledger, filters: Filter) -> Set<Text> {
-  filters.team().map(team => books.bill.plans_bought_by(:team(team))) else Set()
-}
-
-// Each line has the cost of just one of the periods.
-fn list_lines(books: Ledger, periods: Periods, filters: Filter) -> List<Line> {
-  claim result.sum(it => it.cost.cents.before)
-    == cents_where(books.entries, periods.earlier, filters)
-  claim result.sum(it => it.cost.cents.now) == cents_where(books.entries, periods.later, filters)
-  claim every cause: Cause {
-    before_for(result, cause) == really_paid(books, periods.earlier, filters, cause)
-      and now_for(result, cause) == really_paid(books, periods.later, filters, cause)
-  }
-
-  before = line_totals(books, periods.earlier, filters)
-  now = line_totals(books, periods.later, filters)
-  before.map((key, cents) => key.line(Pair { before: cents }))
-    + now.map((key, cents) => key.line(Pair { now: cents }))
-}
-
-// The shares that have the same key are added up in one line.
-data LineKey { cause: Cause, item: Text, is_unused: Bool }
-
-fn LineKey.of(part: Share, filters: Filter, own_plans: Set<Text>) -> LineKey {
-  cause = cause_of(part, filters, own_plans)
-  LineKey { cause, item: part.origin.item, is_unused: part.is_unused }
-}
-
-fn LineKey.line(self, cents: Pair) -> Line {
-  Line { cause: @cause, is_unused: @is_unused, cost: Cost { item: @item, cents } }
-}
-
-fn line_totals(books: Ledger, period: Period, filters: Filter) -> Map<LineKey, Int> {
-  claim result.values().sum() == cents_where(books.entries, period, filters)
-  claim every cause: Cause {
-    total_for(SpecMap.of(result), cause) == really_paid(books, period, filters, cause)
-  }
-
-  own_plans = plans_of_team(books, filters)
-  totals = books.totals_by(period, filters, it => LineKey.of(it, filters, own_plans))
-  prove every cause: Cause {
-    total_for(SpecMap.of(totals), cause) == really_paid(books, period, filters, cause)
-  } by {
-    a_causes_lines_have_its_shares(
-      SpecMap.of(totals),
-      [],
-      books.entries,
-      period,
-      filters,
-      own_plans,
-      cause,
-    )
-  }
-
-  totals
-}
-
-fn cents_for(lines: [Line], cause: Cause) -> Pair {
-  Pair {
-    before: lines.sum(it => if it.cause == cause { it.cost.cents.before } else { 0 }),
-    now: lines.sum(it => if it.cause == cause { it.cost.cents.now } else { 0 }),
-  }
-}
-
-// The claims use these, since they can't assume that `cents_for` doesn't overflow.
-spec fn before_for(lines: [Line], cause: Cause) -> Int {
-  lines.sum(it => if it.cause == cause { it.cost.cents.before } else { 0 })
-}
-
-spec fn now_for(lines: [Line], cause: Cause) -> Int {
-  lines.sum(it => if it.cause == cause { it.cost.cents.now } else { 0 })
 }
 
 // The drivers compare `lines`, and `real` has what was paid. They come heaviest first.

@@ -1,5 +1,6 @@
 import ../samples/invented { invent_bill }
 import ../samples/round_numbers { round_numbers_bill }
+import ./calendar { Period }
 import ./company { Owner, Platform }
 import ./estimate { without_outages }
 import ./helpers { meters_of, nodes, team_filter, unassigned_filter, up_to }

@@ -1,19 +1,9 @@
 // One cause's part in a change, and how that divides.
 import ./bill { Bill }
 import ./company { Platform, Team }
-import ./comparison { Change, Cost, Pair, Periods, stretched }
+import ./comparison { Change, Pair, Periods, stretched }
+import ./lines { Cause, Line }
 import ./money { is_in_proportion, prorate }
-
-// What a reason is about. A team knows an inherited cost by the platform that it came from, and any
-// other by its charge's name.
-pub type Cause =
-  | charge(Text)  // No payer is chosen, so this has shares of every kind.
-  | direct(Text)
-  | own_plan(Text)  // The team bought the plan, so this has both its drawn and its idle hours.
-  | left_idle(Text)
-  | inherited(Platform)
-  | no_owner(Text)
-  | unassigned_at(Platform)
 
 // How a team's reason divides, if it does. `units` is what the team used of the platform.
 pub type Parts = whole | usage(own_use: Int, price: Int, units: Pair) | hours(drawn: Int, idle: Int)
@@ -29,9 +19,6 @@ pub type Driver {
 }
   claim if @parts is :usage(own_use, price, _) { own_use + price == @change.cents }
   claim if @parts is :hours(drawn, idle) { drawn + idle == @change.cents }
-
-// What one charge cost for one cause.
-pub data Line { cause: Cause, is_unused: Bool, cost: Cost }
 
 // Without its change, a cause would have cost the same each day as it did before.
 pub spec fn is_change_of_rate(driver: Driver, periods: Periods) -> Bool {

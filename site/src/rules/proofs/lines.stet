@@ -1,4 +1,4 @@
-part of change
+part of lines
 
 import ../ledger { Entry, cents_among }
 
