@@ -3,12 +3,37 @@
 // An address with `bill=round` shows the round numbers, which rules/ledger.tests works out by hand.
 // Any other shows an invented bill, which is bill 1 unless the address names another.
 import test_tabs { BrowserTab, css, open_tab }
+import ./views/helpers { copy_lines, reason }
 
 with test_tabs
 
 fn bottom_of(tab: BrowserTab, selector: Str) -> F64 {
   box = tab.bounding_box(css(selector))
   box.y + box.height
+}
+
+test "README.md's lead finds the figures that it gives" {
+  set_time_limit(120s)
+  tab = open_tab("/?bill=round&payer=search")
+  expect tab.texts(css(".headline")) == ["$12,952.00 ▲ 16% · $11,190.00 in April"]
+  tab.click("See why")
+  expect tab.texts(css(".reasons strong")) == ["+$1,550.00", "+$373.00", "$0.00", "−$161.00"]
+  expect tab.texts(css(".subtotals .amount")) == ["+$1,550.00", "$0.00", "−$161.00", "+$373.00"]
+
+  tab.click(reason("Meter outages"))
+  expect tab.texts(css(".behind li"))[0] == "Cluster nodes −$115.00"
+  tab.click("Trace Cluster nodes, behind Meter outages")
+  tab.click("May 4: $300.00")
+  expect tab.texts(css(".trace-sums b"))[0] == "$170.00"
+  expect tab.texts(css(".route small"))
+    == ["$200.00 × 30 of the teams’ 40 core-hours", "$100.00 × 10 of the teams’ 50 GB ingested"]
+  tab.click("May 11: $300.00")
+  expect tab.texts(css(".trace-sums b"))[0] == "$112.50"
+  tab.click("Close")
+
+  expect tab.is_visible("Unassigned at Monitoring: $420.00")
+  expect tab.texts(css(".balance b")) == ["$24,690.00", "$885.00", "$25,575.00"]
+  expect copy_lines(tab).has("Change: +$1,762.00")
 }
 
 test "a filter survives a reload, and Back or its chip undoes it" {
