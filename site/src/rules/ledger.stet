@@ -83,6 +83,7 @@ pub spec fn cents_where(entries: [Entry], period: Period, filter: Filter) -> Int
   cents_in_period(entries, period, it => filter.matches(it))
 }
 
+// The claims make this filter for themselves, apart from the code that they check.
 pub spec fn only(payer: Payer) -> Filter { Filter.only(:payer(payer)) }
 
 pub fn Ledger.breakdown(self, period: Period, filter: Filter) -> Breakdown {
